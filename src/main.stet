@@ -1,0 +1,53 @@
+// The command line. README.md describes the program.
+import cli
+import net
+import system
+import tasks
+import server/listener
+import server/state_machine
+import ./state { Engine }
+import ./talk
+
+// Measures scheduling latency in kernel traces, one chunk at a time.
+type Mode =
+  | serve(ServeOptions)  // keep traces, and hand their chunks to workers
+
+Mode is cli.Cli
+
+data ServeOptions {
+  listen: net.Address,  // where engineers and workers connect
+  data: cli.File,       // the folder that holds the traces and their results
+}
+
+fn main() {
+  system.private_file_modes()  // so that this machine's other users can't read what it saves
+  match cli.read<Mode>("chunkd") {
+    :serve(options) => serve(options.listen, options.data.path())
+  }
+}
+
+fn serve(address: net.Address, folder: Path) {
+  with Engine = state_machine.new() {
+    state_machine.run(
+      Engine,
+      folder,
+      state.new,
+      execute: state.execute,
+      look_up: state.look_up,
+      precheck: state.precheck,
+      serve: () => run_listener(address),
+    )
+  }
+}
+
+fn run_listener(address: net.Address) {
+  has_listened = listener.serve(
+    address.host,
+    address.port,
+    talk.options,
+    port => Console.line("listening on {address.line_with_port(port)}"),
+    connection => talk.handle_connection(edit connection),
+    talk.send_goodbye,
+  )
+  if not has_listened { tasks.quit(1) }
+}

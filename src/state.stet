@@ -1,0 +1,56 @@
+// Everything that survives a restart, and the commands that change it. The engine runs one command
+// at a time, and answers once it's on disk. It undoes nothing, so each command checks before it
+// edits.
+import bytes { Bytes }
+import server/state_machine
+import ./events { Event }
+import ./refusal { Refusal }
+import ./trace { Trace }
+
+const max_name_size = 64
+const name_characters = ascii_set_where(c => c.is_letter() or c.is_digit() or c is '.' | '_' | '-')
+
+pub type TraceName = Text
+  where 1 <= it.size <= max_name_size and it.bytes.all(c => name_characters.has(c))
+
+pub type State { traces: Map<TraceName, Trace> = Map() }
+pub State is Bytes
+
+pub type Command = add_chunk(name: TraceName, number: Size, events: List<Event>)
+pub Command is Bytes
+
+pub type Answer = added
+pub type Query = chunk_count(TraceName)
+pub type Found = chunk_count(Int?)
+
+pub shared port Engine = state_machine.Machine<State, Command, Query, Answer, Refusal, Found>
+
+pub fn new() -> State { State {} }
+
+// Refuses a chunk before the engine spends a write on it.
+pub fn precheck(state: State, command: Command) fails Refusal {
+  match command {
+    :add_chunk(name, number, _) => state.check_can_add(name, number)
+  }
+}
+
+pub fn execute(edit state: State, command: Command) -> Answer fails Refusal {
+  match command {
+    :add_chunk(name, number, events) => {
+      state.check_can_add(name, number)
+      state.traces.get_or_insert(name, Trace.new()).add_chunk(number, events)
+      :added
+    }
+  }
+}
+
+pub fn look_up(state: State, query: Query) -> Found {
+  match query {
+    :chunk_count(name) => :chunk_count(state.traces.get(name)?.chunk_count())
+  }
+}
+
+fn State.check_can_add(self, name: TraceName, number: Size) {
+  if @traces.get(name) is some(trace) { return trace.check_is_next(number) }
+  if number != 0 { fail Refusal.gap }
+}

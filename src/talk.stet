@@ -1,0 +1,64 @@
+// Handles one client's connection.
+import error
+import logging
+import net
+import server/listener
+import server/state_machine
+import ./blocks { Violation }
+import ./events { Event }
+import ./protocol
+import ./refusal { Refusal }
+import ./state { Engine, TraceName }
+
+pub const options: listener.Options = listener.Options {
+  idle_timeout: 10m,
+  read_timeout: 60s,
+  shutdown_timeout: 4s,
+  files_per_connection: 0,
+  memory_per_connection: 1 << 20,
+}
+
+pub fn handle_connection(edit connection: listener.Connection) {
+  loop {
+    connection.mark_idle()  // A shutdown doesn't wait for a connection that is between requests.
+    serve_request(edit connection) catch e {
+      match e {
+        Refusal(reason) => connection.send("ERR {reason.name}\n")
+        Violation(reason) => return connection.send("ERR {reason.name}\n")
+        listener.EndReason(reason) => fail reason
+        error.Error(failure) => {
+          logging.error("storage is unavailable", [("reason", "{failure}")])
+          connection.send("ERR unavailable\n")
+        }
+      }
+    }
+  }
+}
+
+// The listener calls this whenever a connection ends, unless handle_connection returned normally.
+pub fn send_goodbye(socket: net.Conn, reason: listener.EndReason) {
+  match reason {
+    :full => _ = Net.write(socket, "ERR busy\n")
+    :too_long => _ = Net.write(socket, "ERR too_large\n")
+    :draining | :idle | :stopped(_) | :closed | :aborted => {}
+  }
+}
+
+fn serve_request(edit connection: listener.Connection) {
+  line = blocks.read_text_line(edit connection)
+  request = protocol.parse_request(line) else fail Violation.malformed
+  match request {
+    :put(name, number) => receive_chunk(edit connection, name, number)
+  }
+}
+
+fn receive_chunk(edit connection: listener.Connection, name: TraceName, number: Size) {
+  var events = List<Event>()
+  blocks.read_body(edit connection, protocol.max_chunk_events, line => {
+    events.push(protocol.parse_event(line) else return false)
+    true
+  })
+
+  _ = state_machine.execute(Engine, :add_chunk(name, number, events))
+  connection.send("OK\n")
+}
