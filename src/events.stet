@@ -20,3 +20,10 @@ pub type Action =
 
 pub data Event { time: Nanos, action: Action }
 pub Event is Bytes
+
+pub fn Event.names(self, pid: Pid) -> Bool {
+  match @action {
+    :wakeup(named) | :exit(named) => named == pid
+    :switch(from, _, to) => from == pid or to == pid
+  }
+}
