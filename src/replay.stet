@@ -47,8 +47,17 @@ pub fn Report.add(edit self, finding: Finding) {
 }
 
 pub fn replay(starting: TaskTable, events: [Event]) -> Report {
+  // Every response time runs from a wakeup of a task to that task's next switch-in.
+  claim every response in result.responses { is_in_trace(response, starting, events) }
+
+  // A wait that's passed on to the next chunk began with a real wakeup, and hasn't ended.
+  claim has_only_real_waits(result.ending, starting, events)
+
   var report = Report { ending: starting }
-  for event in events {
+  for index, event in events {
+    invariant every response in report.responses { is_in_trace(response, starting, events) }
+    invariant has_only_real_waits(report.ending, starting, events[..index])
+
     if apply(edit report.ending, event) is some(finding) { report.add(finding) }
   }
 
@@ -58,6 +67,29 @@ pub fn replay(starting: TaskTable, events: [Event]) -> Report {
 pub fn apply(edit tasks: TaskTable, event: Event) -> Finding? {
   // An event changes only the tasks that it names.
   claim every pid: Pid { event.names(pid) or tasks.get(pid) == (old tasks).get(pid) }
+
+  // A switch to a task that wasn't runnable is reported, and nothing else is.
+  claim every pid: Pid {
+    if switches_in(event, pid) {
+      (result is some(:inconsistency(found)) and found.pid == pid and found.time == event.time)
+        == not is_runnable((old tasks).get(pid), event.time)
+    }
+  }
+
+  claim if result is not none { event.action is :switch(_, _, some(_)) }
+
+  // A switch to a task that was woken is measured, and nothing else is.
+  claim if result is some(:response(found)) {
+    switches_in(event, found.pid)
+      and found.running_at == event.time
+      and (old tasks).get(found.pid) == :woken(found.woken_at)
+  }
+
+  claim every pid: Pid {
+    if switches_in(event, pid) and (old tasks).get(pid) is some(:woken(at)) and at <= event.time {
+      result is some(:response(_))
+    }
+  }
 
   match event.action {
     :wakeup(pid) => {
@@ -104,4 +136,40 @@ fn judge_switch_in(pid: Pid, before: TaskState?, time: Nanos) -> Finding? {
   }
 
   :inconsistency(Inconsistency { time, pid, cause })
+}
+
+// ## Terms for the claims
+
+spec fn switches_in(event: Event, pid: Pid) -> Bool {
+  event.action is :switch(_, _, to) and to == pid
+}
+
+spec fn is_runnable(state: TaskState?, time: Nanos) -> Bool {
+  state is some(:preempted) or (state is some(:woken(at)) and at <= time)
+}
+
+// Whether the task was woken at `woken_at`, in these events or before them, and hasn't been
+// switched in or out, or exited, since.
+spec fn is_waiting(pid: Pid, woken_at: Nanos, starting: TaskTable, events: [Event]) -> Bool {
+  last = events.last() else return starting.get(pid) == :woken(woken_at)
+  was_waiting = is_waiting(pid, woken_at, starting, events[..events.size - 1])
+  match last.action {
+    :wakeup(woken) => was_waiting or (woken == pid and last.time == woken_at)
+    :switch(from, _, to) => was_waiting and from != pid and to != pid
+    :exit(exited) => was_waiting and exited != pid
+  }
+}
+
+spec fn has_only_real_waits(tasks: TaskTable, starting: TaskTable, events: [Event]) -> Bool {
+  every pid, state in tasks {
+    if state is :woken(woken_at) { is_waiting(pid, woken_at, starting, events) }
+  }
+}
+
+spec fn is_in_trace(response: Response, starting: TaskTable, events: [Event]) -> Bool {
+  any index in 0..events.size {
+    switches_in(events[index], response.pid)
+      and events[index].time == response.running_at
+      and is_waiting(response.pid, response.woken_at, starting, events[..index])
+  }
 }
