@@ -1,0 +1,61 @@
+// Response times, counted by task in buckets that double in width.
+import bytes { Bytes }
+import ./events { Nanos, Pid }
+import ./replay { Response }
+
+// Bucket 0 holds a time of 0, and bucket n holds those that need n bits.
+pub type Bucket = Int where 0 <= it <= 63
+
+pub fn bucket_of(time: Nanos) -> Bucket {
+  claim lowest_in(result) <= time <= highest_in(result)
+
+  time.bit_width()
+}
+
+pub fn lowest_in(bucket: Bucket) -> Nanos {
+  if bucket == 0 { 0 } else { 1 << (bucket - 1) }
+}
+
+pub fn highest_in(bucket: Bucket) -> Nanos { Int.max_value() >> (63 - bucket) }
+
+pub type Histogram {
+  pub readonly counts: Map<Bucket, Size> = Map(),  // Empty buckets are left out.
+  pub readonly worst: Nanos = 0,
+}
+
+pub Histogram is Bytes
+
+pub fn Histogram.total(self) -> Int { @counts.values().sum() }
+
+fn Histogram.add(edit self, time: Nanos) {
+  @counts.get_or_insert(bucket_of(time), 0) += 1
+  @worst = max(@worst, time)
+}
+
+pub type Histograms = Map<Pid, Histogram>
+
+pub fn merge(edit histograms: Histograms, responses: [Response]) {
+  claim has_gained(old histograms, histograms, responses)
+
+  for index, response in responses {
+    invariant has_gained(old histograms, histograms, responses[..index])
+
+    histograms.get_or_insert(response.pid, Histogram {}).add(response.time())
+  }
+}
+
+// Whether each response was counted once, for its own task and bucket, and nothing else was.
+pub spec fn has_gained(before: Histograms, after: Histograms, responses: [Response]) -> Bool {
+  every pid: Pid {
+    every bucket: Bucket {
+      count_in(after, pid, bucket)
+        == count_in(before, pid, bucket)
+          + responses.count(each => each.pid == pid and bucket_of(each.time()) == bucket)
+    }
+  }
+}
+
+spec fn count_in(histograms: Histograms, pid: Pid, bucket: Bucket) -> Int {
+  histogram = histograms.get(pid) else return 0
+  histogram.counts.get(bucket) else 0
+}
