@@ -1,4 +1,7 @@
 // Why a request was refused. The client is sent the case's name.
 pub type Refusal =
-  | exists  // The trace already has a chunk with that number.
-  | gap     // The chunk before this one hasn't been added.
+  | exists     // The trace already has a chunk with that number.
+  | gap        // The chunk before this one hasn't been added.
+  | no_trace   // There's no such trace.
+  | not_ready  // The chunk hasn't been added, or its starting states aren't known yet.
+  | counted    // The chunk's results have already been recorded.

@@ -1,19 +1,42 @@
-// One trace, and how far its analysis has got.
+// One trace, and how far its analysis has got. Other modules can't write its fields, so these
+// methods are the only way to release a chunk or to count one.
 import bytes { Bytes }
 import ./events { Event }
+import ./histogram { Histograms }
 import ./refusal { Refusal }
+import ./replay { Inconsistency, Report, TaskTable }
 
 pub type Trace {
-  // The chunks that have no results yet, in order.
+  // How many chunks have been counted, which is also the number of the first one in `waiting`.
+  pub readonly done: Size = 0,
   pub readonly waiting: Deque<List<Event>> = Deque(),
+  pub readonly times_issued: Size = 0,     // Of the first chunk in `waiting`.
+  pub readonly states: TaskTable = Map(),  // As the last chunk that was counted left them.
+  pub readonly histograms: Histograms = Map(),
+  pub readonly inconsistencies: List<Inconsistency> = [],
 }
+  // Progress never goes back, and the states and results change only when it moves on by a chunk.
+  claim every method {
+    @done == old @done + 1
+      or (@done == old @done
+        and identical(@states, old @states)
+        and identical(@histograms, old @histograms)
+        and @inconsistencies == old @inconsistencies)
+  }
 
 pub Trace is Bytes
 
-pub fn Trace.new() -> Trace { Trace {} }
+// What a worker needs in order to replay a chunk.
+pub data Work { starting: TaskTable, events: List<Event> }
+
+pub fn Trace.new() -> Trace {
+  claim result.done == 0 and result.states.is_empty() and result.histograms.is_empty()
+
+  Trace {}
+}
 
 // How many chunks have been added, which is also the number that the next one must have.
-pub fn Trace.chunk_count(self) -> Int { @waiting.size }
+pub fn Trace.chunk_count(self) -> Int { @done + @waiting.size }
 
 pub fn Trace.check_is_next(self, number: Size) {
   if number < @chunk_count() { fail Refusal.exists }
@@ -21,6 +44,61 @@ pub fn Trace.check_is_next(self, number: Size) {
 }
 
 pub fn Trace.add_chunk(edit self, number: Size, events: [Event]) {
+  claim @done == old @done
+  claim if succeeds { @waiting[number - @done] == events }
+
   @check_is_next(number)
   @waiting.push_back(copy events)
+}
+
+// The one chunk that can be worked on now, if there is one.
+pub fn Trace.ready_chunk(self) -> Size? {
+  if @waiting.is_empty() { none } else { @done }
+}
+
+fn Trace.check_is_ready(self, number: Size) {
+  if number < @done { fail Refusal.counted }
+  if @ready_chunk() != number { fail Refusal.not_ready }
+}
+
+pub fn Trace.issue(edit self, number: Size) -> Work {
+  // A chunk is released exactly when all before it are recorded, and with the recorded states.
+  claim succeeds == (number == old @done and old @waiting.size > 0)
+  claim if succeeds {
+    result.starting == old @states and result.events == (old @waiting)[0]
+  }
+
+  claim @done == old @done and @waiting == old @waiting
+
+  @check_is_ready(number)
+  @times_issued += 1
+  Work { starting: @states, events: @waiting[0] }
+}
+
+pub fn Trace.record(edit self, number: Size, report: Report) {
+  // Only the first report for a chunk is taken, since `done` then moves past its number for good.
+  claim succeeds == (number == old @done and old @waiting.size > 0)
+  claim if fails { identical(self, old self) }
+  claim if succeeds { @done == number + 1 and @states == report.ending }
+  claim if succeeds {
+    histogram.has_gained(old @histograms, @histograms, report.responses)
+  }
+
+  claim if succeeds {
+    @inconsistencies == old @inconsistencies + report.inconsistencies
+  }
+
+  // The chunks behind it keep their numbers.
+  claim if succeeds {
+    @waiting.size == old @waiting.size - 1
+      and every index in 0..@waiting.size { @waiting[index] == (old @waiting)[index + 1] }
+  }
+
+  @check_is_ready(number)
+  histogram.merge(edit @histograms, report.responses)
+  @inconsistencies.extend(report.inconsistencies)
+  @states = report.ending
+  @waiting.pop_front()
+  @done += 1
+  @times_issued = 0
 }
