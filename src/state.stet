@@ -13,6 +13,8 @@ const name_characters = ascii_set_where(c => c.is_letter() or c.is_digit() or c 
 pub type TraceName = Text
   where 1 <= it.size <= max_name_size and it.bytes.all(c => name_characters.has(c))
 
+pub data ChunkId { name: TraceName, number: Size }
+
 pub type State { traces: Map<TraceName, Trace> = Map() }
 pub State is Bytes
 

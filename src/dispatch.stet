@@ -1,0 +1,67 @@
+// Decides which worker gets which chunk. None of this is saved, because a restart ends every
+// connection, and so every lease. Its list of ready chunks may be a little out of date, which is
+// safe, since the engine has the last word on whether a chunk is issued.
+import server/waiters
+import ./state { ChunkId }
+
+// Any worker can replay any chunk, so they all wait in one queue.
+pub const queue_key = "chunks"
+
+pub shared port Dispatch = Dispatcher { refresh, lease, release, forget, answer_waiter }
+
+// Keeps other workers off a chunk until it expires, or its worker's session ends for any reason.
+pub unique type Lease { pub readonly chunk: ChunkId, id: Size } cleanup Dispatch.release(chunk, id)
+
+data Holder { lease_id: Size, expires: MonotonicTime }
+
+pub type Dispatcher {
+  lease_time: Duration,
+  // Chunks join at the back, so that neither a long trace nor a chunk that kills its workers can
+  // hold up the others.
+  free: Deque<ChunkId> = Deque(),
+  held: Map<ChunkId, Holder> = Map(),
+  lease_count: Size = 0,
+  workers: waiters.Waiters = waiters.Waiters.new(),
+}
+
+pub fn Dispatcher.new(lease_time: Duration) -> Dispatcher { Dispatcher { lease_time } }
+
+// Takes a new list of all the chunks that are ready, and ends the leases that have expired.
+pub fn Dispatcher.refresh(edit self, ready: [ChunkId], now: MonotonicTime) {
+  still_ready = Set.of(ready)
+  @free.retain(chunk => still_ready.has(chunk))
+  @held.retain((chunk, holder) => still_ready.has(chunk) and now < holder.expires)
+
+  already_free = Set.of(@free.map(chunk => chunk))
+  for chunk in ready {
+    if not already_free.has(chunk) and not @held.has(chunk) { @free.push_back(chunk) }
+  }
+
+  @workers.wake(queue_key, @free.size)
+}
+
+pub fn Dispatcher.lease(edit self, now: MonotonicTime) -> Lease? {
+  chunk = try @free.pop_front()
+  @lease_count += 1
+  @held[chunk] = Holder { lease_id: @lease_count, expires: now + @lease_time }
+  Lease { chunk, id: @lease_count }
+}
+
+// Does nothing for a lease that has expired, since another worker may hold the chunk by now.
+pub fn Dispatcher.release(edit self, chunk: ChunkId, lease_id: Size) {
+  if @held.get(chunk)?.lease_id != lease_id { return }
+  @held.swap_remove(chunk)
+  @free.push_back(chunk)
+  @workers.wake(queue_key, @free.size)
+}
+
+// Stops offering a chunk that needs no more work, without waiting for the next refresh.
+pub fn Dispatcher.forget(edit self, chunk: ChunkId) {
+  @held.swap_remove(chunk)
+  @free.retain(other => other != chunk)
+}
+
+pub fn Dispatcher.answer_waiter(edit self, query: waiters.Query) -> waiters.Reply {
+  free_count = @free.size
+  @workers.answer(query, _ => free_count)
+}
