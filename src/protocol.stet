@@ -1,6 +1,8 @@
 // Reads and writes the lines of the protocol, which README.md describes.
 import ./events { Departure, Event, Nanos, Pid }
-import ./state { TraceName }
+import ./replay { Cause, Inconsistency, Report, Response, TaskState, TaskTable }
+import ./state { ChunkId, TraceName }
+import ./trace { Work }
 
 pub const max_line_size = 256
 pub const max_chunk_events = 1_000_000
@@ -13,6 +15,8 @@ pub fn parse_request(line: Str) -> Request? {
     else => none
   }
 }
+
+// ## Chunks
 
 pub fn parse_event(line: Str) -> Event? {
   match line.words().list() {
@@ -32,6 +36,104 @@ pub fn parse_event(line: Str) -> Event? {
     else => none
   }
 }
+
+fn event_line(event: Event) -> Text {
+  match event.action {
+    :wakeup(pid) => "wakeup {event.time} {pid}\n"
+    :exit(pid) => "exit {event.time} {pid}\n"
+    :switch(from, departure, to) => {
+      "switch {event.time} {Int(from else 0)} {departure.name} {Int(to else 0)}\n"
+    }
+  }
+}
+
+pub fn chunk_message(chunk: ChunkId, work: Work) -> Text {
+  var message = "CHUNK {chunk.name} {chunk.number}\n"
+  add_task_lines(edit message, work.starting)
+  for event in work.events { message.add(event_line(event)) }
+
+  message + "END\n"
+}
+
+// Adds a line of a CHUNK's body to `work`, or returns false if it isn't one.
+pub fn read_work_line(edit work: Work, line: Str) -> Bool {
+  event = parse_event(line) else return read_task_line(edit work.starting, line)
+  work.events.push(event)
+  true
+}
+
+// ## Reports
+
+pub fn report_message(report: Report) -> Text {
+  var message = "REPORT\n"
+  add_task_lines(edit message, report.ending)
+  for response in report.responses {
+    message.add("response {response.pid} {response.woken_at} {response.running_at}\n")
+  }
+
+  for inconsistency in report.inconsistencies { message.add(inconsistency_line(inconsistency)) }
+
+  message + "END\n"
+}
+
+fn inconsistency_line(inconsistency: Inconsistency) -> Text {
+  "inconsistency {inconsistency.pid} {inconsistency.time} {inconsistency.cause.name}\n"
+}
+
+// Adds a line of a REPORT's body to `report`, or returns false if it isn't one.
+pub fn read_report_line(edit report: Report, line: Str) -> Bool {
+  finding = parse_finding(line) else return read_task_line(edit report.ending, line)
+  report.add(finding)
+  true
+}
+
+fn parse_finding(line: Str) -> replay.Finding? {
+  match line.words().list() {
+    ["response", pid, start, end] => {
+      woken_at = try parse_nanos(start)
+      running_at = try parse_nanos(end)
+      if running_at < woken_at { return none }
+      :response(Response { pid: try parse_pid(pid), woken_at, running_at })
+    }
+    ["inconsistency", pid, time, cause] => :inconsistency(Inconsistency {
+      pid: try parse_pid(pid),
+      time: try parse_nanos(time),
+      cause: try Cause.from_name(cause),
+    })
+    else => none
+  }
+}
+
+// ## Task states
+
+fn add_task_lines(edit message: Text, tasks: TaskTable) {
+  for pid, state in tasks {
+    message.add(match state {
+      :running => "task {pid} running\n"
+      :woken(time) => "task {pid} woken {time}\n"
+      :preempted => "task {pid} preempted\n"
+      :sleeping => "task {pid} sleeping\n"
+    })
+  }
+}
+
+// A task can have only one state, so a second line for it is refused.
+fn read_task_line(edit tasks: TaskTable, line: Str) -> Bool {
+  (pid, state) = parse_task(line) else return false
+  tasks.put(pid, state) is none
+}
+
+fn parse_task(line: Str) -> (Pid, TaskState)? {
+  match line.words().list() {
+    ["task", pid, "running"] => (try parse_pid(pid), :running)
+    ["task", pid, "woken", time] => (try parse_pid(pid), :woken(try parse_nanos(time)))
+    ["task", pid, "preempted"] => (try parse_pid(pid), :preempted)
+    ["task", pid, "sleeping"] => (try parse_pid(pid), :sleeping)
+    else => none
+  }
+}
+
+// ## Numbers
 
 fn parse_size(word: Str) -> Size? { Size.of(try word.parse_digits(10)) }
 fn parse_nanos(word: Str) -> Nanos? { Nanos.of(try word.parse_digits(10)) }

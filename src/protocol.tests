@@ -27,3 +27,35 @@ test "a request needs a plain name and a number" {
   expect parse_request("PUT boot-2.a_b 3") == :put("boot-2.a_b", 3)
   expect parse_request(each("PUT a/b 0", "PUT {"a".repeat(65)} 0", "PUT a -1", "PUT a")) is none
 }
+
+// The lines between a block's first line and its END.
+fn body_of(message: Str) -> List<Text> {
+  lines = message.lines()
+  expect lines.last() == "END"
+  lines[1..lines.size - 1].map(line => copy line)
+}
+
+test "a worker reads exactly the states and events that were sent" (work: Work) {
+  var received = Work { starting: Map(), events: [] }
+  for line in body_of(chunk_message(ChunkId { name: "boot", number: 3 }, work)) {
+    expect read_work_line(edit received, line)
+  }
+
+  expect received == work
+}
+
+test "the server reads exactly the report that was sent" (report: Report) {
+  var received = Report {}
+  for line in body_of(report_message(report)) { expect read_report_line(edit received, line) }
+
+  expect received == report
+}
+
+test "a report can't hold a negative response time, or two states for a task" {
+  var report = Report {}
+  expect read_report_line(edit report, "task 7 woken 5")
+  expect read_report_line(edit report, "response 7 5 5")
+
+  line = each("response 7 6 5", "response 7 -1 5", "task 7 running", "task 8 woken", "wakeup 5 7")
+  expect not read_report_line(edit report, line)
+}
