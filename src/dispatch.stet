@@ -10,7 +10,8 @@ pub const queue_key = "chunks"
 pub shared port Dispatch = Dispatcher { refresh, lease, release, forget, answer_waiter }
 
 // Keeps other workers off a chunk until it expires, or its worker's session ends for any reason.
-pub unique type Lease { pub readonly chunk: ChunkId, id: Size } cleanup Dispatch.release(chunk, id)
+pub unique type Lease { pub readonly chunk: ChunkId, pub readonly duration: Duration, id: Size }
+  cleanup Dispatch.release(chunk, id)
 
 data Holder { lease_id: Size, expires: MonotonicTime }
 
@@ -44,7 +45,7 @@ pub fn Dispatcher.lease(edit self, now: MonotonicTime) -> Lease? {
   chunk = try @free.pop_front()
   @lease_count += 1
   @held[chunk] = Holder { lease_id: @lease_count, expires: now + @lease_time }
-  Lease { chunk, id: @lease_count }
+  Lease { chunk, duration: @lease_time, id: @lease_count }
 }
 
 // Does nothing for a lease that has expired, since another worker may hold the chunk by now.

@@ -5,6 +5,8 @@ import system
 import tasks
 import server/listener
 import server/state_machine
+import ./dispatch { Dispatch, Dispatcher }
+import ./handout
 import ./state { Engine }
 import ./talk
 
@@ -15,23 +17,25 @@ type Mode =
 Mode is cli.Cli
 
 data ServeOptions {
-  listen: net.Address,  // where engineers and workers connect
-  data: cli.File,       // the folder that holds the traces and their results
-}
+  listen: net.Address,    // where engineers and workers connect
+  data: cli.File,         // the folder that holds the traces and their results
+  lease: Duration = 60s,  // how long a worker has before its chunk is issued again
+} where lease >= 1s, "--lease must be at least 1s"
 
 fn main() {
   system.private_file_modes()  // so that this machine's other users can't read what it saves
   match cli.read<Mode>("chunkd") {
-    :serve(options) => serve(options.listen, options.data.path())
+    :serve(options) => serve(options.listen, options.data.path(), options.lease)
   }
 }
 
-fn serve(address: net.Address, folder: Path) {
-  with Engine = state_machine.new() {
+fn serve(address: net.Address, folder: Path, lease_time: Duration) {
+  with Engine = state_machine.new(), Dispatch = Dispatcher.new(lease_time) {
     state_machine.run(
       Engine,
       folder,
       state.new,
+      config: state_machine.Config<state.Command> { may_grow: state.may_grow },
       execute: state.execute,
       look_up: state.look_up,
       precheck: state.precheck,
@@ -48,6 +52,7 @@ fn run_listener(address: net.Address) {
     port => Console.line("listening on {address.line_with_port(port)}"),
     connection => talk.handle_connection(edit connection),
     talk.send_goodbye,
+    background: handout.track_ready_chunks,
   )
   if not has_listened { tasks.quit(1) }
 }

@@ -1,6 +1,7 @@
 // These tests run the real main on a simulated network, disk and clock.
 import server/scenarios {
-  checkpoint, power_loss, send_sigterm, set_disk_fault, start, wait, write_bytes, write_bytes_until,
+  checkpoint, close, power_loss, send_sigterm, set_disk_fault, start, wait, write_bytes,
+  write_bytes_until,
 }
 
 with scenarios
@@ -65,5 +66,152 @@ test "a chunk that can't be saved isn't confirmed" {
     set_disk_fault(:ok)
     wait(10s)
     expect put("boot", 0, "") == "OK\n"
+  })
+}
+
+// ## Workers
+
+// In this trace, task 7 is woken in chunk 0 and gets its CPU in chunk 1.
+const first_chunk = "CHUNK boot 0\nwakeup 100 7\nEND\n"
+const first_report = "REPORT\ntask 7 woken 100\nEND\n"
+const second_chunk = "CHUNK boot 1\ntask 7 woken 100\nswitch 150 0 preempted 7\nEND\n"
+const second_report = "REPORT\ntask 7 running\nresponse 7 100 150\nEND\n"
+
+fn put_boot_trace() {
+  expect put("boot", 0, "wakeup 100 7\n") == "OK\n"
+  expect put("boot", 1, "switch 150 0 preempted 7\n") == "OK\n"
+}
+
+fn receive(connection: Str) -> Text { send(connection, "") }
+
+test "a worker waits for the previous chunk's states, and gets them with its chunk" {
+  with_server(() => {
+    expect send("ann", "TAKE\n") == ""
+    expect send("bo", "TAKE\n") == ""
+    put_boot_trace()
+    expect receive("ann") == first_chunk
+    expect receive("bo") == ""
+
+    expect send("ann", first_report) == "OK\n"
+    expect receive("bo") == second_chunk
+    expect send("bo", second_report) == "OK\n"
+
+    expect send("ann", "TAKE\n") == ""
+    wait(30s)
+    expect receive("ann") == "NONE\n"
+  })
+}
+
+test "separate traces are worked on at the same time" {
+  with_server(() => {
+    put_boot_trace()
+    expect put("idle", 0, "") == "OK\n"
+    replies = simulate(only: [], () => tasks.map_index(3, i => send("worker-{i}", "TAKE\n")))
+    expect replies.sorted() == ["", first_chunk, "CHUNK idle 0\nEND\n"]
+  })
+}
+
+test "a chunk is issued again at once if its worker leaves or breaks the protocol" {
+  with_server(() => {
+    put_boot_trace()
+    since = checkpoint()
+    expect send("ann", "TAKE\n") == first_chunk
+    expect send("bo", "TAKE\n") == ""
+    expect not since.was_logged("chunk reissued")
+
+    (last_words, reply) = each(
+      ("", ""),
+      ("REPORT\ntask 7 running\n", ""),
+      ("TAKE\n", "ERR malformed\n"),
+      ("REPORT\nresponse 7 100 99\nEND\n", "ERR malformed\n"),
+      ("REPORT\n{"response 7 1 2\n".repeat(4)}END\n", "ERR too_large\n"),
+    )
+    expect send("ann", last_words) == reply
+    close("ann")
+    expect receive("bo") == first_chunk
+    expect since.was_logged(`chunk reissued trace="boot" chunk=0 attempt=2`)
+  })
+}
+
+test "a silent worker's chunk is issued again, and whichever reports first is counted" {
+  with_server(() => {
+    put_boot_trace()
+    expect send("ann", "TAKE\n") == first_chunk
+    wait(55s)
+    expect send("bo", "TAKE\n") == ""
+    wait(5s)
+    expect receive("bo") == first_chunk
+
+    (winner, loser) = each(("ann", "bo"), ("bo", "ann"))
+    expect send(winner, first_report) == "OK\n"
+    expect send(loser, "REPORT\ntask 7 sleeping\nEND\n") == "ERR counted\n"
+    expect send(loser, "TAKE\n") == second_chunk
+  })
+}
+
+test "only a worker that was given a chunk can report on it" {
+  with_server(() => {
+    put_boot_trace()
+    expect send("stranger", first_report) == "ERR malformed\n"
+    expect send("ann", "TAKE\n") == first_chunk
+  })
+}
+
+test "a restart issues the chunk that was out again, with the same states" {
+  with_server(() => {
+    put_boot_trace()
+    expect send("ann", "TAKE\n") == first_chunk
+    expect send("ann", first_report) == "OK\n"
+    expect send("ann", "TAKE\n") == second_chunk
+
+    since = checkpoint()
+    if each(true, false) { power_loss() } else { send_sigterm() }
+    start([])
+    expect send("bo", "TAKE\n") == second_chunk
+    expect since.was_logged(`chunk reissued trace="boot" chunk=1 attempt=2`)
+  })
+}
+
+test "a shutdown doesn't wait for a worker that holds a chunk" {
+  with_server(() => {
+    put_boot_trace()
+    expect send("ann", "TAKE\n") == first_chunk
+    since = checkpoint()
+    send_sigterm()
+    expect since.exit_codes() == [0]
+    expect checkpoint().at - since.at < 1000
+  })
+}
+
+// The queue of waiters looks for a shutdown once a second.
+test "a shutdown ends a worker's wait" {
+  with_server(() => {
+    expect send("ann", "TAKE\n") == ""
+    since = checkpoint()
+    send_sigterm()
+    expect since.exit_codes() == [0]
+    expect checkpoint().at - since.at < 1100
+    expect receive("ann") == "NONE\n"
+  })
+}
+
+test "a chunk's first inconsistencies are logged, and the rest are counted" {
+  with_server(() => {
+    expect put("boot", 0, "switch 150 0 preempted 7\n".repeat(23)) == "OK\n"
+    _ = send("ann", "TAKE\n")
+    since = checkpoint()
+    findings = "inconsistency 7 150 unknown\n" + "inconsistency 7 150 running\n".repeat(22)
+    expect send("ann", "REPORT\ntask 7 running\n{findings}END\n") == "OK\n"
+    expect since.was_logged(`trace inconsistency trace="boot" cause="unknown" chunk=0 pid=7 at=150`)
+    expect since.was_logged(`more trace inconsistencies trace="boot" chunk=0 count=3`)
+    expect since.log_lines().size == 21
+  })
+}
+
+test "a worker that sends TAKE along with its report hears about the report first" {
+  with_server(() => {
+    expect put("boot", 0, "wakeup 100 7\n") == "OK\n"
+    expect send("ann", "TAKE\n") == first_chunk
+    expect send("ann", first_report + "TAKE\n") == "OK\n"
   })
 }

@@ -7,11 +7,12 @@ import ./trace { Work }
 pub const max_line_size = 256
 pub const max_chunk_events = 1_000_000
 
-pub type Request = put(name: TraceName, number: Size)
+pub type Request = put(name: TraceName, number: Size) | take_chunk
 
 pub fn parse_request(line: Str) -> Request? {
   match line.words().list() {
     ["PUT", name, number] => :put(try TraceName.of(name), try parse_size(number))
+    ["TAKE"] => :take_chunk
     else => none
   }
 }

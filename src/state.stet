@@ -5,7 +5,8 @@ import bytes { Bytes }
 import server/state_machine
 import ./events { Event }
 import ./refusal { Refusal }
-import ./trace { Trace }
+import ./replay { Report }
+import ./trace { Trace, Work }
 
 const max_name_size = 64
 const name_characters = ascii_set_where(c => c.is_letter() or c.is_digit() or c is '.' | '_' | '-')
@@ -18,12 +19,16 @@ pub data ChunkId { name: TraceName, number: Size }
 pub type State { traces: Map<TraceName, Trace> = Map() }
 pub State is Bytes
 
-pub type Command = add_chunk(name: TraceName, number: Size, events: List<Event>)
+pub type Command =
+  | add_chunk(name: TraceName, number: Size, events: List<Event>)
+  | issue(ChunkId)
+  | record(ChunkId, Report)
+
 pub Command is Bytes
 
-pub type Answer = added
-pub type Query = chunk_count(TraceName)
-pub type Found = chunk_count(Int?)
+pub type Answer = done | issued(work: Work, attempt: Size)
+pub type Query = ready_chunks
+pub type Found = ready_chunks(List<ChunkId>)
 
 pub shared port Engine = state_machine.Machine<State, Command, Query, Answer, Refusal, Found>
 
@@ -31,26 +36,42 @@ pub fn new() -> State { State {} }
 
 // Refuses a chunk before the engine spends a write on it.
 pub fn precheck(state: State, command: Command) fails Refusal {
-  match command {
-    :add_chunk(name, number, _) => state.check_can_add(name, number)
-  }
+  if command is :add_chunk(name, number, _) { state.check_can_add(name, number) }
 }
+
+// Only new chunks are refused when memory is short, because finishing a chunk frees its events.
+pub fn may_grow(command: Command) -> Bool { command is :add_chunk(_, _, _) }
 
 pub fn execute(edit state: State, command: Command) -> Answer fails Refusal {
   match command {
     :add_chunk(name, number, events) => {
       state.check_can_add(name, number)
       state.traces.get_or_insert(name, Trace.new()).add_chunk(number, events)
-      :added
+      :done
+    }
+    :issue(chunk) => {
+      edit trace = state.trace_of(chunk) else fail Refusal.no_trace
+      work = trace.issue(chunk.number)
+      :issued(work, trace.times_issued)
+    }
+    :record(chunk, report) => {
+      edit trace = state.trace_of(chunk) else fail Refusal.no_trace
+      trace.record(chunk.number, report)
+      :done
     }
   }
 }
 
 pub fn look_up(state: State, query: Query) -> Found {
   match query {
-    :chunk_count(name) => :chunk_count(state.traces.get(name)?.chunk_count())
+    :ready_chunks => :ready_chunks(state.traces.filter_map((name, trace) => ChunkId {
+      name,
+      number: try trace.ready_chunk(),
+    }))
   }
 }
+
+fn State.trace_of(self, chunk: ChunkId) -> edit Trace? { @traces.get(chunk.name) }
 
 fn State.check_can_add(self, name: TraceName, number: Size) {
   if @traces.get(name) is some(trace) { return trace.check_is_next(number) }

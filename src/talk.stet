@@ -5,6 +5,7 @@ import net
 import server/listener
 import server/state_machine
 import ./blocks { Violation }
+import ./handout
 import ./events { Event }
 import ./protocol
 import ./refusal { Refusal }
@@ -49,6 +50,7 @@ fn serve_request(edit connection: listener.Connection) {
   request = protocol.parse_request(line) else fail Violation.malformed
   match request {
     :put(name, number) => receive_chunk(edit connection, name, number)
+    :take_chunk => handout.serve_worker(edit connection)
   }
 }
 
