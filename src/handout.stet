@@ -31,7 +31,7 @@ pub fn track_ready_chunks() {
 fn refresh_dispatcher() {
   // While the disk is failing nothing can be issued anyway, and the next refresh tries again.
   found = state_machine.look_up(Engine, :ready_chunks) catch _ { return }
-  :ready_chunks(ready) = found
+  :ready_chunks(ready) = found else panic("this query is answered with a list of chunks")
   Dispatch.refresh(ready, Clock.monotonic())
 }
 

@@ -215,3 +215,58 @@ test "a worker that sends TAKE along with its report hears about the report firs
     expect send("ann", first_report + "TAKE\n") == "OK\n"
   })
 }
+
+// ## Queries
+
+fn ask(request: Str) -> Text { send("engineer", "{request}\n") }
+
+test "an engineer sees the results so far while the run goes on" {
+  with_server(() => {
+    expect ask("STATUS boot") == "ERR no_trace\n"
+    events = """
+      wakeup 0 7
+      wakeup 10 8
+      switch 40 0 preempted 7
+      switch 910 7 sleeping 8
+      wakeup 920 7
+      switch 925 8 sleeping 7
+      switch 930 7 sleeping 8
+      """
+    expect put("boot", 0, "{events}\n") == "OK\n"
+    expect put("boot", 1, "") == "OK\n"
+    _ = send("ann", "TAKE\n")
+    expect ask("STATUS boot") == "OK done 0 of 2 inconsistencies 0\n"
+    expect ask("TASKS boot") == "OK\nEND\n"
+
+    report = """
+      REPORT
+      task 7 sleeping
+      task 8 running
+      response 7 0 40
+      response 8 10 910
+      response 7 920 925
+      inconsistency 8 930 sleeping
+      END
+      """
+    expect send("ann", "{report}\n") == "OK\n"
+    expect ask("STATUS boot") == "OK done 1 of 2 inconsistencies 1\n"
+    expect ask("TASKS boot") == "OK\ntask 8 count 1 worst 900\ntask 7 count 2 worst 40\nEND\n"
+    expect ask("HISTOGRAM boot 7") == "OK\nbucket 4 7 1\nbucket 32 63 1\nEND\n"
+    expect ask("HISTOGRAM boot 9") == "OK\nEND\n"
+    expect ask("INCONSISTENCIES boot") == "OK\ninconsistency 8 930 sleeping\nEND\n"
+    expect ask("INCONSISTENCIES boot 1") == "OK\nEND\n"
+  })
+}
+
+test "two workers that report the same chunk at once are counted once" {
+  with_server(() => {
+    expect put("boot", 0, "wakeup 100 7\nswitch 150 0 preempted 7\n") == "OK\n"
+    chunk = send("ann", "TAKE\n")
+    wait(61s)
+    expect send("bo", "TAKE\n") == chunk
+
+    replies = simulate(only: [], () => tasks.map(["ann", "bo"], name => send(name, second_report)))
+    expect replies.sorted() == ["ERR counted\n", "OK\n"]
+    expect ask("HISTOGRAM boot 7") == "OK\nbucket 32 63 1\nEND\n"
+  })
+}

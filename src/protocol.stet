@@ -1,5 +1,7 @@
 // Reads and writes the lines of the protocol, which README.md describes.
 import ./events { Departure, Event, Nanos, Pid }
+import ./histogram
+import ./queries { Question, View }
 import ./replay { Cause, Inconsistency, Report, Response, TaskState, TaskTable }
 import ./state { ChunkId, TraceName }
 import ./trace { Work }
@@ -7,12 +9,22 @@ import ./trace { Work }
 pub const max_line_size = 256
 pub const max_chunk_events = 1_000_000
 
-pub type Request = put(name: TraceName, number: Size) | take_chunk
+pub type Request =
+  | put(name: TraceName, number: Size)
+  | take_chunk
+  | ask(name: TraceName, question: Question)
 
 pub fn parse_request(line: Str) -> Request? {
   match line.words().list() {
     ["PUT", name, number] => :put(try TraceName.of(name), try parse_size(number))
     ["TAKE"] => :take_chunk
+    ["STATUS", name] => :ask(try TraceName.of(name), :status)
+    ["TASKS", name] => :ask(try TraceName.of(name), :tasks)
+    ["HISTOGRAM", name, pid] => :ask(try TraceName.of(name), :histogram(try parse_pid(pid)))
+    ["INCONSISTENCIES", name] => :ask(try TraceName.of(name), :inconsistencies(0))
+    ["INCONSISTENCIES", name, skipped] => {
+      :ask(try TraceName.of(name), :inconsistencies(try parse_size(skipped)))
+    }
     else => none
   }
 }
@@ -103,6 +115,34 @@ fn parse_finding(line: Str) -> replay.Finding? {
     })
     else => none
   }
+}
+
+// ## Answers to engineers
+
+pub fn view_message(view: View) -> Text {
+  var body = ""
+  match view {
+    :status(done, added, inconsistencies) => {
+      return "OK done {done} of {added} inconsistencies {inconsistencies}\n"
+    }
+    :tasks(summaries) => {
+      for task in summaries.sorted_by(task => (-task.worst, task.pid)) {
+        body.add("task {task.pid} count {task.count} worst {task.worst}\n")
+      }
+    }
+    :histogram(counts) => {
+      for bucket in counts.keys().sorted() {
+        body.add(
+          "bucket {histogram.lowest_in(bucket)} {histogram.highest_in(bucket)} {counts[bucket]}\n"
+        )
+      }
+    }
+    :inconsistencies(page) => for inconsistency in page {
+      body.add(inconsistency_line(inconsistency))
+    }
+  }
+
+  "OK\n{body}END\n"
 }
 
 // ## Task states

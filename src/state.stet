@@ -4,6 +4,7 @@
 import bytes { Bytes }
 import server/state_machine
 import ./events { Event }
+import ./queries { Question, View }
 import ./refusal { Refusal }
 import ./replay { Report }
 import ./trace { Trace, Work }
@@ -27,8 +28,8 @@ pub type Command =
 pub Command is Bytes
 
 pub type Answer = done | issued(work: Work, attempt: Size)
-pub type Query = ready_chunks
-pub type Found = ready_chunks(List<ChunkId>)
+pub type Query = ready_chunks | about(TraceName, Question)
+pub type Found = ready_chunks(List<ChunkId>) | view(View) | no_trace
 
 pub shared port Engine = state_machine.Machine<State, Command, Query, Answer, Refusal, Found>
 
@@ -68,6 +69,10 @@ pub fn look_up(state: State, query: Query) -> Found {
       name,
       number: try trace.ready_chunk(),
     }))
+    :about(name, question) => {
+      trace = state.traces.get(name) else return :no_trace
+      :view(queries.answer(trace, question))
+    }
   }
 }
 

@@ -51,6 +51,10 @@ fn serve_request(edit connection: listener.Connection) {
   match request {
     :put(name, number) => receive_chunk(edit connection, name, number)
     :take_chunk => handout.serve_worker(edit connection)
+    :ask(name, question) => {
+      :view(view) = state_machine.look_up(Engine, :about(name, question)) else fail Refusal.no_trace
+      connection.send(protocol.view_message(view))
+    }
   }
 }
 
