@@ -122,6 +122,7 @@ test "a chunk is issued again at once if its worker leaves or breaks the protoco
     (last_words, reply) = each(
       ("", ""),
       ("REPORT\ntask 7 running\n", ""),
+      ("REPORT\ntask 8 running\nEND\n", "ERR misfit\n"),
       ("TAKE\n", "ERR malformed\n"),
       ("REPORT\nresponse 7 100 99\nEND\n", "ERR malformed\n"),
       ("REPORT\n{"response 7 1 2\n".repeat(4)}END\n", "ERR too_large\n"),

@@ -5,3 +5,4 @@ pub type Refusal =
   | no_trace   // There's no such trace.
   | not_ready  // The chunk hasn't been added, or its starting states aren't known yet.
   | counted    // The chunk's results have already been recorded.
+  | misfit     // The report has news of a task that the chunk doesn't name.

@@ -1,7 +1,7 @@
 // One trace, and how far its analysis has got. Other modules can't write its fields, so these
 // methods are the only way to release a chunk or to count one.
 import bytes { Bytes }
-import ./events { Event }
+import ./events { Event, Pid }
 import ./histogram { Histograms }
 import ./refusal { Refusal }
 import ./replay { Inconsistency, Report, TaskTable }
@@ -77,7 +77,10 @@ pub fn Trace.issue(edit self, number: Size) -> Work {
 
 pub fn Trace.record(edit self, number: Size, report: Report) {
   // Only the first report for a chunk is taken, since `done` then moves past its number for good.
-  claim succeeds == (number == old @done and old @waiting.size > 0)
+  claim succeeds
+    == (number == old @done
+      and old @waiting.size > 0
+      and fits(report, old @states, (old @waiting)[0]))
   claim if fails { identical(self, old self) }
   claim if succeeds { @done == number + 1 and @states == report.ending }
   claim if succeeds {
@@ -88,6 +91,13 @@ pub fn Trace.record(edit self, number: Size, report: Report) {
     @inconsistencies == old @inconsistencies + report.inconsistencies
   }
 
+  // Whatever a worker sends, a task that the chunk doesn't name keeps its state.
+  claim if succeeds {
+    every pid: Pid {
+      is_named(pid, (old @waiting)[0]) or @states.get(pid) == (old @states).get(pid)
+    }
+  }
+
   // The chunks behind it keep their numbers.
   claim if succeeds {
     @waiting.size == old @waiting.size - 1
@@ -95,10 +105,42 @@ pub fn Trace.record(edit self, number: Size, report: Report) {
   }
 
   @check_is_ready(number)
+  if not fits(report, @states, @waiting[0]) { fail Refusal.misfit }
   histogram.merge(edit @histograms, report.responses)
   @inconsistencies.extend(report.inconsistencies)
   @states = report.ending
   @waiting.pop_front()
   @done += 1
   @times_issued = 0
+}
+
+// Catches a faulty worker that has lost or invented a task, which would spoil every later chunk. To
+// check the rest of its report would mean replaying the chunk here.
+fn fits(report: Report, starting: TaskTable, events: [Event]) -> Bool {
+  named = named_tasks(events)
+  starting.all((pid, state) => named.has(pid) or report.ending.get(pid) == state)
+    and report.ending.all((pid, _) => named.has(pid) or starting.has(pid))
+    and report.responses.all(response => named.has(response.pid))
+    and report.inconsistencies.all(inconsistency => named.has(inconsistency.pid))
+}
+
+fn named_tasks(events: [Event]) -> Set<Pid> {
+  claim every pid: Pid { result.has(pid) == is_named(pid, events) }
+
+  var named = Set<Pid>()
+  for event in events {
+    match event.action {
+      :wakeup(pid) | :exit(pid) => _ = named.add(pid)
+      :switch(from, _, to) => {
+        if from is some(pid) { named.add(pid) }
+        if to is some(pid) { named.add(pid) }
+      }
+    }
+  }
+
+  named
+}
+
+spec fn is_named(pid: Pid, events: [Event]) -> Bool {
+  any event in events { event.names(pid) }
 }

@@ -44,3 +44,25 @@ test "a trace that has caught up goes on when its next chunk is added" {
   trace.add_chunk(2, [])
   expect trace.issue(2).starting == Map.of_pairs([(7, :running)])
 }
+
+test "a report can't lose, change or invent a task that its chunk doesn't name" {
+  var trace = Trace.new()
+  trace.add_chunk(0, [wakeup])
+  trace.add_chunk(1, [Event { time: 120, action: :wakeup(8) }])
+  trace.record(0, report_on(trace.issue(0)))
+
+  honest = report_on(trace.issue(1))
+  faulty = each(
+    Report { ending: Map.of_pairs([(8, :woken(120))]) },
+    Report { ending: Map.of_pairs([(7, :woken(101)), (8, :woken(120))]) },
+    Report { ending: Map.of_pairs([(7, :woken(100)), (8, :woken(120)), (9, :running)]) },
+    Report { ..honest, responses: [replay.Response { pid: 7, woken_at: 100, running_at: 120 }] },
+    Report { ..honest, inconsistencies: [Inconsistency { time: 120, pid: 9, cause: :unknown }] },
+  )
+  expect trace.record(1, faulty) fails :misfit
+  trace.record(1, honest)
+}
+
+test "a true replay always fits its chunk" (work: Work) {
+  expect fits(report_on(work), work.starting, work.events)
+}
