@@ -1,7 +1,7 @@
 with Dispatch = Dispatcher.new(60s)
 
-const boot = ChunkId { name: "boot", number: 0 }
-const idle = ChunkId { name: "idle", number: 0 }
+const boot = ChunkId { name: "boot", serial: 0, number: 0 }
+const idle = ChunkId { name: "idle", serial: 0, number: 0 }
 
 fn lease() -> Lease {
   Dispatch.lease(Clock.monotonic()) else panic("no chunk is free")

@@ -217,6 +217,21 @@ test "a worker that sends TAKE along with its report hears about the report firs
   })
 }
 
+test "a report on a dropped trace isn't counted for a new one with the same name" {
+  with_server(() => {
+    put_boot_trace()
+    expect send("ann", "TAKE\n") == first_chunk
+    expect send("engineer", "DROP boot\n") == "OK\n"
+    expect send("engineer", "DROP boot\n") == "ERR no_trace\n"
+    expect send("bo", "TAKE\n") == ""
+
+    expect put("boot", 0, "wakeup 999 7\n") == "OK\n"
+    expect receive("bo") == "CHUNK boot 0\nwakeup 999 7\nEND\n"
+    expect send("ann", first_report) == "ERR no_trace\n"
+    expect ask("STATUS boot") == "OK done 0 of 1 inconsistencies 0\n"
+  })
+}
+
 // ## Queries
 
 fn ask(request: Str) -> Text { send("engineer", "{request}\n") }

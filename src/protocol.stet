@@ -11,12 +11,14 @@ pub const max_chunk_events = 1_000_000
 
 pub type Request =
   | put(name: TraceName, number: Size)
+  | drop(TraceName)
   | take_chunk
   | ask(name: TraceName, question: Question)
 
 pub fn parse_request(line: Str) -> Request? {
   match line.words().list() {
     ["PUT", name, number] => :put(try TraceName.of(name), try parse_size(number))
+    ["DROP", name] => :drop(try TraceName.of(name))
     ["TAKE"] => :take_chunk
     ["STATUS", name] => :ask(try TraceName.of(name), :status)
     ["TASKS", name] => :ask(try TraceName.of(name), :tasks)

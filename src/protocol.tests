@@ -37,7 +37,7 @@ fn body_of(message: Str) -> List<Text> {
 
 test "a worker reads exactly the states and events that were sent" (work: Work) {
   var received = Work { starting: Map(), events: [] }
-  for line in body_of(chunk_message(ChunkId { name: "boot", number: 3 }, work)) {
+  for line in body_of(chunk_message(ChunkId { name: "boot", serial: 0, number: 3 }, work)) {
     expect read_work_line(edit received, line)
   }
 

@@ -1,7 +1,7 @@
 import ./events { Event }
 
 test "inconsistencies come a page at a time, in the trace's order" {
-  var trace = Trace.new()
+  var trace = Trace.new(0)
   trace.add_chunk(0, List.filled_by(10_002, time => Event {
     time,
     action: :switch(none, :preempted, 7),

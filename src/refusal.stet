@@ -2,6 +2,7 @@
 pub type Refusal =
   | exists     // The trace already has a chunk with that number.
   | gap        // The chunk before this one hasn't been added.
+  | full       // The server has no room for another trace, or for more waiting events.
   | no_trace   // There's no such trace.
   | not_ready  // The chunk hasn't been added, or its starting states aren't known yet.
   | counted    // The chunk's results have already been recorded.

@@ -15,15 +15,21 @@ const name_characters = ascii_set_where(c => c.is_letter() or c.is_digit() or c 
 pub type TraceName = Text
   where 1 <= it.size <= max_name_size and it.bytes.all(c => name_characters.has(c))
 
-pub data ChunkId { name: TraceName, number: Size }
+pub data ChunkId { name: TraceName, serial: Size, number: Size }
 
-pub type State { traces: Map<TraceName, Trace> = Map() }
+data Quota { traces: Size, waiting_events: Size }
+
+// All of this is kept in memory, and a snapshot writes it whole.
+const quota = Quota { traces: 10_000, waiting_events: 10_000_000 }
+
+pub type State { traces: Map<TraceName, Trace> = Map(), next_serial: Size = 0 }
 pub State is Bytes
 
 pub type Command =
   | add_chunk(name: TraceName, number: Size, events: List<Event>)
   | issue(ChunkId)
   | record(ChunkId, Report)
+  | drop(TraceName)
 
 pub Command is Bytes
 
@@ -37,7 +43,9 @@ pub fn new() -> State { State {} }
 
 // Refuses a chunk before the engine spends a write on it.
 pub fn precheck(state: State, command: Command) fails Refusal {
-  if command is :add_chunk(name, number, _) { state.check_can_add(name, number) }
+  if command is :add_chunk(name, number, events) {
+    state.check_can_add(name, number, events.size, quota)
+  }
 }
 
 // Only new chunks are refused when memory is short, because finishing a chunk frees its events.
@@ -46,8 +54,13 @@ pub fn may_grow(command: Command) -> Bool { command is :add_chunk(_, _, _) }
 pub fn execute(edit state: State, command: Command) -> Answer fails Refusal {
   match command {
     :add_chunk(name, number, events) => {
-      state.check_can_add(name, number)
-      state.traces.get_or_insert(name, Trace.new()).add_chunk(number, events)
+      state.check_can_add(name, number, events.size, quota)
+      if not state.traces.has(name) {
+        state.traces[name] = Trace.new(state.next_serial)
+        state.next_serial += 1
+      }
+
+      state.traces[name].add_chunk(number, events)
       :done
     }
     :issue(chunk) => {
@@ -60,6 +73,10 @@ pub fn execute(edit state: State, command: Command) -> Answer fails Refusal {
       trace.record(chunk.number, report)
       :done
     }
+    :drop(name) => {
+      if state.traces.swap_remove(name) is none { fail Refusal.no_trace }
+      :done
+    }
   }
 }
 
@@ -67,6 +84,7 @@ pub fn look_up(state: State, query: Query) -> Found {
   match query {
     :ready_chunks => :ready_chunks(state.traces.filter_map((name, trace) => ChunkId {
       name,
+      serial: trace.serial,
       number: try trace.ready_chunk(),
     }))
     :about(name, question) => {
@@ -76,9 +94,21 @@ pub fn look_up(state: State, query: Query) -> Found {
   }
 }
 
-fn State.trace_of(self, chunk: ChunkId) -> edit Trace? { @traces.get(chunk.name) }
+fn State.trace_of(self, chunk: ChunkId) -> edit Trace? {
+  if @traces.get(chunk.name)?.serial != chunk.serial { return none }
+  @traces.get(chunk.name)
+}
 
-fn State.check_can_add(self, name: TraceName, number: Size) {
-  if @traces.get(name) is some(trace) { return trace.check_is_next(number) }
-  if number != 0 { fail Refusal.gap }
+fn State.check_can_add(self, name: TraceName, number: Size, event_count: Size, limits: Quota) {
+  if @traces.get(name) is some(trace) {
+    trace.check_is_next(number)
+  } else {
+    if number != 0 { fail Refusal.gap }
+    if @traces.size >= limits.traces { fail Refusal.full }
+  }
+
+  var waiting_events: Int = event_count
+  for _, trace in @traces { waiting_events += trace.waiting_events }
+
+  if waiting_events > limits.waiting_events { fail Refusal.full }
 }

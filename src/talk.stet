@@ -50,6 +50,10 @@ fn serve_request(edit connection: listener.Connection) {
   request = protocol.parse_request(line) else fail Violation.malformed
   match request {
     :put(name, number) => receive_chunk(edit connection, name, number)
+    :drop(name) => {
+      _ = state_machine.execute(Engine, :drop(name))
+      connection.send("OK\n")
+    }
     :take_chunk => handout.serve_worker(edit connection)
     :ask(name, question) => {
       :view(view) = state_machine.look_up(Engine, :about(name, question)) else fail Refusal.no_trace

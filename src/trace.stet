@@ -7,9 +7,11 @@ import ./refusal { Refusal }
 import ./replay { Inconsistency, Report, TaskTable }
 
 pub type Trace {
+  pub readonly serial: Size,  // Tells this trace from a dropped one that had the same name.
   // How many chunks have been counted, which is also the number of the first one in `waiting`.
   pub readonly done: Size = 0,
   pub readonly waiting: Deque<List<Event>> = Deque(),
+  pub readonly waiting_events: Size = 0,   // In all of those chunks.
   pub readonly times_issued: Size = 0,     // Of the first chunk in `waiting`.
   pub readonly states: TaskTable = Map(),  // As the last chunk that was counted left them.
   pub readonly histograms: Histograms = Map(),
@@ -29,10 +31,10 @@ pub Trace is Bytes
 // What a worker needs in order to replay a chunk.
 pub data Work { starting: TaskTable, events: List<Event> }
 
-pub fn Trace.new() -> Trace {
+pub fn Trace.new(serial: Size) -> Trace {
   claim result.done == 0 and result.states.is_empty() and result.histograms.is_empty()
 
-  Trace {}
+  Trace { serial }
 }
 
 // How many chunks have been added, which is also the number that the next one must have.
@@ -49,6 +51,7 @@ pub fn Trace.add_chunk(edit self, number: Size, events: [Event]) {
 
   @check_is_next(number)
   @waiting.push_back(copy events)
+  @waiting_events += events.size
 }
 
 // The one chunk that can be worked on now, if there is one.
@@ -109,6 +112,7 @@ pub fn Trace.record(edit self, number: Size, report: Report) {
   histogram.merge(edit @histograms, report.responses)
   @inconsistencies.extend(report.inconsistencies)
   @states = report.ending
+  @waiting_events -= @waiting[0].size
   @waiting.pop_front()
   @done += 1
   @times_issued = 0

@@ -3,7 +3,7 @@ const switch_in = Event { time: 150, action: :switch(none, :preempted, 7) }
 
 // Task 7 is woken in chunk 0, and gets its CPU in chunk 1.
 fn two_chunks() -> Trace {
-  var trace = Trace.new()
+  var trace = Trace.new(0)
   trace.add_chunk(0, [wakeup])
   trace.add_chunk(1, [switch_in])
   trace
@@ -46,7 +46,7 @@ test "a trace that has caught up goes on when its next chunk is added" {
 }
 
 test "a report can't lose, change or invent a task that its chunk doesn't name" {
-  var trace = Trace.new()
+  var trace = Trace.new(0)
   trace.add_chunk(0, [wakeup])
   trace.add_chunk(1, [Event { time: 120, action: :wakeup(8) }])
   trace.record(0, report_on(trace.issue(0)))
