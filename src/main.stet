@@ -1,6 +1,7 @@
 // The command line. README.md describes the program.
 import cli
 import net
+import settings
 import system
 import tasks
 import server/listener
@@ -9,10 +10,12 @@ import ./dispatch { Dispatch, Dispatcher }
 import ./handout
 import ./state { Engine }
 import ./talk
+import ./worker
 
 // Measures scheduling latency in kernel traces, one chunk at a time.
 type Mode =
   | serve(ServeOptions)  // keep traces, and hand their chunks to workers
+  | work(WorkOptions)    // take chunks from a server, and replay them
 
 Mode is cli.Cli
 
@@ -22,10 +25,15 @@ data ServeOptions {
   lease: Duration = 60s,  // how long a worker has before its chunk is issued again
 } where lease >= 1s, "--lease must be at least 1s"
 
+data WorkOptions {
+  server: settings.Peer,  // the server's HOST:PORT
+}
+
 fn main() {
   system.private_file_modes()  // so that this machine's other users can't read what it saves
   match cli.read<Mode>("chunkd") {
     :serve(options) => serve(options.listen, options.data.path(), options.lease)
+    :work(options) => worker.run(options.server)
   }
 }
 

@@ -7,7 +7,7 @@ import server/scenarios {
 with scenarios
 
 fn with_server(scene: fn()) {
-  scenarios.run(main, settings: ["serve", "--listen", "127.0.0.1:8090", "--data", "data"], scene)
+  scenarios.run(main, settings: ["serve", "--listen", "0.0.0.0:8090", "--data", "data"], scene)
 }
 
 // Sends text on the named connection, which stays open, and returns what arrives within a second.
@@ -284,5 +284,46 @@ test "two workers that report the same chunk at once are counted once" {
     replies = simulate(only: [], () => tasks.map(["ann", "bo"], name => send(name, second_report)))
     expect replies.sorted() == ["ERR counted\n", "OK\n"]
     expect ask("HISTOGRAM boot 7") == "OK\nbucket 32 63 1\nEND\n"
+  })
+}
+
+// ## The real worker
+
+// Workers have a machine of their own, so that a crash of the server's spares them.
+fn start_worker() -> scenarios.HostProcess {
+  scenarios.host("analysis").start_command("work --server server:8090")
+}
+
+test "real workers carry a wait across chunks, and report an inconsistency" {
+  with_server(() => {
+    workers = [start_worker(), start_worker()]
+    wait(45s)  // They're told NONE, and ask again.
+    expect put("boot", 0, "wakeup 100 7\nswitch 110 8 sleeping 0\n") == "OK\n"
+    expect put("boot", 1, "") == "OK\n"
+    expect put("boot", 2, "switch 150 0 preempted 7\nswitch 160 7 dead 8\n") == "OK\n"
+
+    expect ask("STATUS boot") == "OK done 3 of 3 inconsistencies 1\n"
+    expect ask("TASKS boot") == "OK\ntask 7 count 1 worst 50\nEND\n"
+    expect ask("INCONSISTENCIES boot") == "OK\ninconsistency 8 160 sleeping\nEND\n"
+    for process in workers {
+      expect process.stderr() == ""
+      process.signal(:kill)
+    }
+  })
+}
+
+test "a real worker carries on after the server restarts" {
+  with_server(() => {
+    process = start_worker()
+    expect put("boot", 0, "wakeup 100 7\n") == "OK\n"
+    scenarios.kill()
+    wait(20s)
+    start([])
+
+    expect send("later", "PUT boot 1\nswitch 150 0 preempted 7\nEND\n") == "OK\n"
+    wait(5s)
+    expect send("later", "TASKS boot\n") == "OK\ntask 7 count 1 worst 50\nEND\n"
+    expect process.stderr().contains("reconnecting")
+    process.signal(:kill)
   })
 }
