@@ -37,7 +37,18 @@ fn refresh_dispatcher() {
 
 pub fn serve_worker(edit connection: listener.Connection) {
   loop {
-    lease = wait_for_lease(edit connection) else return connection.send("NONE\n")
+    lease = wait_for_lease(edit connection) else {
+      connection.send("NONE\n")
+
+      // In a shutdown every wait ends at once, so a worker would ask again until it was cut off.
+      if listener.is_draining() {
+        connection.mark_idle()
+        fail listener.EndReason.draining
+      }
+
+      return
+    }
+
     max_report_lines = send_chunk(edit connection, lease.chunk) catch Refusal(_) {
       Dispatch.forget(lease.chunk)  // The dispatcher was out of date.
       continue

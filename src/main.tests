@@ -327,3 +327,11 @@ test "a real worker carries on after the server restarts" {
     process.signal(:kill)
   })
 }
+
+test "a worker that keeps asking for a chunk can't hold up a shutdown" {
+  with_server(() => {
+    expect send("ann", "TAKE\nTAKE\nTAKE\n") == ""
+    send_sigterm()
+    expect receive("ann") == "NONE\n"
+  })
+}
