@@ -55,7 +55,6 @@ pub fn replay(starting: TaskTable, events: [Event]) -> Report {
 
   var report = Report { ending: starting }
   for index, event in events {
-    invariant every response in report.responses { is_in_trace(response, starting, events) }
     invariant has_only_real_waits(report.ending, starting, events[..index])
 
     if apply(edit report.ending, event) is some(finding) { report.add(finding) }

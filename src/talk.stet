@@ -5,8 +5,8 @@ import net
 import server/listener
 import server/state_machine
 import ./blocks { Violation }
-import ./handout
 import ./events { Event }
+import ./handout
 import ./protocol
 import ./refusal { Refusal }
 import ./state { Engine, TraceName }
