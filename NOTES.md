@@ -19,3 +19,22 @@
    negative.
 6. If a worker vanishes, its chunk is issued again.
 7. A chunk or a report that the server has confirmed is still there after a crash.
+
+## Other rules
+- A task that's woken twice before it runs is measured from the first wakeup.
+- A wakeup of a running or preempted task changes nothing. The wait after a preemption isn't a
+  response time.
+- Events are replayed in the order given, whatever their times. A switch that's timed before its
+  task's wakeup is the inconsistency `not_yet_woken`.
+- Only the task that's switched to can be inconsistent. The one that leaves the CPU takes the state
+  that the event gives it, and any wait that it had ends unmeasured.
+- An exit or a `dead` switch removes a task from the states, but its histogram stays.
+- `ERR exists` goes by a chunk's number alone. Its events aren't compared with the first copy's.
+- Workers are served in the order that they asked, and traces take turns. A chunk is issued again at
+  once if its worker disconnects or its report is refused, and there's no limit on its attempts.
+- A worker may still report for ten minutes after its lease has expired. The first report is counted.
+- A report on a dropped trace is refused, even if a new trace has taken its name.
+- Every reissue is logged. So are a chunk's first 20 inconsistencies, and a count of the rest.
+  `INCONSISTENCIES` has them all, even those that a crash kept out of the log.
+- A connection is closed after ten silent minutes between requests, or one in the middle of a request.
+- The bundled worker never gives up. It reconnects after any failure, at least every 5 s.

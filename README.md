@@ -1,2 +1,98 @@
 # chunkd
-A server that keeps kernel scheduler traces in numbered chunks, for workers to analyze.
+Measures scheduling latency in kernel traces. Engineers send a trace's wakeups, switches and exits
+to a server in numbered chunks. Workers replay them, and the server merges their response times into
+a histogram for each task, which can be queried while the run goes on.
+
+A chunk is released only when the one before it has reported its ending task states, and those go
+with it. So one trace's chunks run in turn, and a pool of workers speeds up several traces. If a
+worker vanishes, its chunk is issued again. Chunks and results survive a restart.
+
+## Running it
+Build it with `stet build`, which writes tmp/main. Then, in bash:
+
+```bash
+tmp/main serve --listen 127.0.0.1:7400 --data data &
+tmp/main work --server 127.0.0.1:7400 &
+sleep 1
+
+exec 3<> /dev/tcp/127.0.0.1/7400
+printf 'PUT boot 0\nwakeup 100 7\nEND\n' >&3
+printf 'PUT boot 1\nswitch 150 0 preempted 7\nEND\n' >&3
+sleep 1
+printf 'STATUS boot\nHISTOGRAM boot 7\n' >&3
+head -n 6 <&3
+```
+
+Task 7 was woken in one chunk and ran 50 ns later in the next:
+
+```
+OK
+OK
+OK done 2 of 2 inconsistencies 0
+OK
+bucket 32 63 1
+END
+```
+
+A worker has 60 s for a chunk before it's issued again, which `serve --lease 5m` changes. There's no
+sign-in, so anyone who can connect can read, drop or report on any trace. Listen on a trusted network.
+
+## The protocol
+It's lines of text over TCP. A message with a body ends with the line `END`. Times are nanoseconds.
+
+| Request | Reply |
+|-|-|
+| `PUT trace n`, events, `END` | `OK`, once it's on disk. Chunks are numbered from 0, and added in order |
+| `STATUS trace` | `OK done COUNTED of ADDED inconsistencies COUNT` |
+| `TASKS trace` | `OK`, `task PID count COUNT worst TIME` for each measured task, worst first, `END` |
+| `HISTOGRAM trace pid` | `OK`, `bucket LOWEST HIGHEST COUNT` for each bucket that isn't empty, `END` |
+| `INCONSISTENCIES trace [skip]` | `OK`, up to 10,000 inconsistencies after the first `skip`, `END` |
+| `DROP trace` | `OK`. The trace's chunks and results are deleted |
+| `TAKE` | `CHUNK trace n`, starting states, events, `END`. Or `NONE`, after 30 s with no work |
+| `REPORT`, ending states, findings, `END` | `OK`, once it's on disk. It must be the next request after a `CHUNK` |
+
+| Line | Forms |
+|-|-|
+| An event | `wakeup TIME PID`, `exit TIME PID`, or `switch TIME FROM HOW TO`. HOW says how FROM left the CPU: `preempted`, `sleeping` or `dead`. In a switch, pid 0 is an idle CPU |
+| A state | `task PID running`, `task PID woken TIME`, `task PID preempted` or `task PID sleeping` |
+| A finding | `response PID WOKEN_AT RUNNING_AT`, or `inconsistency PID TIME CAUSE`. CAUSE is what the task was when it was switched to: `unknown`, `sleeping`, `running` or `not_yet_woken` |
+
+| `ERR …` | Meaning |
+|-|-|
+| `exists`, `gap` | That chunk has already been added, or the one before it hasn't |
+| `full` | There are too many traces, or too many events are waiting for workers |
+| `no_trace` | There's no such trace, or it has been dropped |
+| `counted` | Another worker reported on this chunk first |
+| `misfit` | The report changes or has a finding for a task that the chunk doesn't name |
+| `unavailable` | The disk or memory is full or failing. A write may or may not have been saved, and it's safe to send a `PUT` again |
+| `malformed`, `too_large`, `busy` | A bad line, one of the sizes below, or too many connections. The connection is then closed |
+
+A line may have 256 bytes, a chunk a million events, and a trace's name 64 letters, digits, dots,
+dashes or underscores. A pid is at most 4,194,304. The server holds up to 10,000 traces and 10
+million waiting events, all in memory. Allow it 2 GB for those, and more for millions of tasks.
+
+## What's proved
+About the replay (src/replay.stet):
+- An event changes only the tasks that it names.
+- Every response time runs from a wakeup of a task to that task's next switch-in, and is never
+  negative. The wakeup is in the chunk or in its starting states, and a wait that's passed on in the
+  ending states is a real one that hasn't ended.
+- One switch gives an inconsistency exactly when the task table doesn't show its task as runnable,
+  and a response time exactly when it shows the task as woken by then.
+
+About one trace's progress (src/trace.stet and src/histogram.stet):
+- A chunk is released exactly when it has been added, all before it are recorded and it isn't. It's
+  released with the states that the last report gave.
+- Only one report is taken for a chunk. It adds each response once, to its own task's bucket, and
+  adds its inconsistencies. Nothing else changes the results, and a refused report changes nothing.
+- A report that's taken leaves the state of every task that its chunk doesn't name as it was.
+
+## What's only tested
+- Which state each event leaves its tasks in, that a replay reports all that its events find, and
+  that it makes no difference where a trace is cut.
+- That an honest report is never refused as a misfit, and that commands reach the right trace.
+- The protocol, the queries and worst times, the limits, the log, and reissuing a lost chunk.
+- That the rules hold across crashes, power failures and a bad disk, which are simulated.
+
+The server doesn't replay chunks itself. If you write your own worker, the server checks on every
+report that no time is negative and that only the chunk's tasks are touched, and trusts the rest.
