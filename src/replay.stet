@@ -67,12 +67,21 @@ pub fn apply(edit tasks: TaskTable, event: Event) -> Finding? {
   // An event changes only the tasks that it names.
   claim every pid: Pid { event.names(pid) or tasks.get(pid) == (old tasks).get(pid) }
 
+  // It leaves each of those in the state that it shows.
+  claim every pid: Pid {
+    tasks.get(pid) == state_after(event, pid, (old tasks).get(pid))
+  }
+
   // A switch to a task that wasn't runnable is reported, and nothing else is.
   claim every pid: Pid {
     if switches_in(event, pid) {
       (result is some(:inconsistency(found)) and found.pid == pid and found.time == event.time)
         == not is_runnable((old tasks).get(pid), event.time)
     }
+  }
+
+  claim if result is some(:inconsistency(found)) {
+    found.cause == cause_of((old tasks).get(found.pid))
   }
 
   claim if result is not none { event.action is :switch(_, _, some(_)) }
@@ -145,6 +154,29 @@ spec fn switches_in(event: Event, pid: Pid) -> Bool {
 
 spec fn is_runnable(state: TaskState?, time: Nanos) -> Bool {
   state is some(:preempted) or (state is some(:woken(at)) and at <= time)
+}
+
+// What's wrong with switching to a task in this state, given that it isn't runnable.
+spec fn cause_of(state: TaskState?) -> Cause {
+  match state {
+    none => :unknown
+    some(:sleeping) => :sleeping
+    some(:running) => :running
+    else => :not_yet_woken
+  }
+}
+
+// One task's state after an event, from its state before.
+spec fn state_after(event: Event, pid: Pid, before: TaskState?) -> TaskState? {
+  match event.action {
+    :switch(_, _, to) if to == pid => :running
+    :switch(from, :preempted, _) if from == pid => :preempted
+    :switch(from, :sleeping, _) if from == pid => :sleeping
+    :switch(from, :dead, _) if from == pid => none
+    :exit(exited) if exited == pid => none
+    :wakeup(woken) if woken == pid and before is none | some(:sleeping) => :woken(event.time)
+    else => before
+  }
 }
 
 // Whether the task was woken at `woken_at`, in these events or before them, and hasn't been
