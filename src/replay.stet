@@ -1,6 +1,8 @@
 // Rebuilds task states from events, and measures response times. This is a worker's whole job.
 must not panic
 
+part replay_rules
+
 import bytes { Bytes }
 import ./events { Event, Nanos, Pid }
 
@@ -47,6 +49,9 @@ pub fn Report.add(edit self, finding: Finding) {
 }
 
 pub fn replay(starting: TaskTable, events: [Event]) -> Report {
+  // The report has all that the events show, in their order, and nothing else.
+  claim is_report_on(result, starting, events)
+
   // Every response time runs from a wakeup of a task to that task's next switch-in.
   claim every response in result.responses { is_in_trace(response, starting, events) }
 
@@ -55,6 +60,7 @@ pub fn replay(starting: TaskTable, events: [Event]) -> Report {
 
   var report = Report { ending: starting }
   for index, event in events {
+    invariant is_report_on(report, starting, events[..index])
     invariant has_only_real_waits(report.ending, starting, events[..index])
 
     if apply(edit report.ending, event) is some(finding) { report.add(finding) }
@@ -177,6 +183,44 @@ spec fn state_after(event: Event, pid: Pid, before: TaskState?) -> TaskState? {
     :wakeup(woken) if woken == pid and before is none | some(:sleeping) => :woken(event.time)
     else => before
   }
+}
+
+// One task's state after all of these events.
+spec fn state_at_end(pid: Pid, starting: TaskTable, events: [Event]) -> TaskState? {
+  last = events.last() else return starting.get(pid)
+  state_after(last, pid, state_at_end(pid, starting, events[..events.size - 1]))
+}
+
+// One response for each switch to a task that had been woken by then.
+spec fn responses_in(starting: TaskTable, events: [Event]) -> [Response] {
+  last = events.last() else return []
+  earlier = events[..events.size - 1]
+  if last.action is :switch(_, _, some(pid))
+      and state_at_end(pid, starting, earlier) is some(:woken(woken_at))
+      and woken_at <= last.time {
+    responses_in(starting, earlier) + [Response { pid, woken_at, running_at: last.time }]
+  } else {
+    responses_in(starting, earlier)
+  }
+}
+
+// One inconsistency for each switch to a task that wasn't runnable.
+spec fn inconsistencies_in(starting: TaskTable, events: [Event]) -> [Inconsistency] {
+  last = events.last() else return []
+  earlier = events[..events.size - 1]
+  :switch(_, _, some(pid)) = last.action else return inconsistencies_in(starting, earlier)
+  before = state_at_end(pid, starting, earlier)
+  if is_runnable(before, last.time) { return inconsistencies_in(starting, earlier) }
+  inconsistencies_in(starting, earlier)
+    + [Inconsistency { time: last.time, pid, cause: cause_of(before) }]
+}
+
+pub spec fn is_report_on(report: Report, starting: TaskTable, events: [Event]) -> Bool {
+  report.responses == responses_in(starting, events)
+    and report.inconsistencies == inconsistencies_in(starting, events)
+    and every pid: Pid {
+      report.ending.get(pid) == state_at_end(pid, starting, events)
+    }
 }
 
 // Whether the task was woken at `woken_at`, in these events or before them, and hasn't been

@@ -1,0 +1,107 @@
+// What an engineer relies on, proved of whole replays. Nothing here is built into the program.
+part of replay
+
+// ## Nothing is lost
+
+// Whether none of these events switches the task in or out, or ends it.
+spec fn is_undisturbed(pid: Pid, events: [Event]) -> Bool {
+  every event in events { event.action is :wakeup(_) or not event.names(pid) }
+}
+
+// Whether a wait is in the report, given the events that came after it began.
+spec fn is_accounted_for(pid: Pid, woken_at: Nanos, later: [Event], report: Report) -> Bool {
+  (if is_undisturbed(pid, later) { report.ending.get(pid) == :woken(woken_at) })
+    and every index, event in later {
+      if switches_in(event, pid)
+          and is_undisturbed(pid, later[..index])
+          and woken_at <= event.time {
+        report.responses.has(Response { pid, woken_at, running_at: event.time })
+      }
+    }
+}
+
+// A wait that a chunk inherits is measured at the task's next switch-in, or else passed on.
+pub proof fn inherited_wait_is_kept(starting: TaskTable, events: [Event], pid: Pid, time: Nanos) {
+  require starting.get(pid) == :woken(time)
+
+  claim is_accounted_for(pid, time, events, replay(starting, events))
+
+  wait_is_kept(starting, events, 0, pid, time, replay(starting, events))
+}
+
+// So is a wait that begins in the chunk, with the wakeup of a task that's asleep or unknown.
+pub proof fn new_wait_is_kept(starting: TaskTable, events: [Event], at: Size, pid: Pid) {
+  require at < events.size and events[at].action == :wakeup(pid)
+  require state_at_end(pid, starting, events[..at]) is none | some(:sleeping)
+
+  claim is_accounted_for(pid, events[at].time, events[at + 1..], replay(starting, events))
+
+  wait_is_kept(starting, events, at + 1, pid, events[at].time, replay(starting, events))
+}
+
+// Every switch to a task that wasn't runnable reaches the report.
+pub proof fn bad_switch_is_reported(starting: TaskTable, events: [Event], at: Size, pid: Pid) {
+  require at < events.size and switches_in(events[at], pid)
+  require not is_runnable(state_at_end(pid, starting, events[..at]), events[at].time)
+
+  claim any found in replay(starting, events).inconsistencies {
+    found.pid == pid and found.time == events[at].time
+  }
+
+  findings_stay(starting, events, at + 1)
+}
+
+proof fn wait_is_kept(
+  starting: TaskTable,
+  events: [Event],
+  from: Int,
+  pid: Pid,
+  time: Nanos,
+  report: Report,
+) {
+  require 0 <= from <= events.size and state_at_end(pid, starting, events[..from]) == :woken(time)
+  require is_report_on(report, starting, events)
+
+  claim is_accounted_for(pid, time, events[from..], report)
+
+  wait_lasts(starting, events, from, events.size, pid, time)
+  prove every index, event in events[from..] {
+    if switches_in(event, pid)
+        and is_undisturbed(pid, events[from..][..index])
+        and time <= event.time {
+      report.responses.has(Response { pid, woken_at: time, running_at: event.time })
+    }
+  } by {
+    wait_lasts(starting, events, from, from + index, pid, time)
+    findings_stay(starting, events, from + index + 1)
+  }
+}
+
+proof fn wait_lasts(
+  starting: TaskTable,
+  events: [Event],
+  from: Int,
+  to: Int,
+  pid: Pid,
+  time: Nanos,
+) {
+  require 0 <= from <= to <= events.size
+  require state_at_end(pid, starting, events[..from]) == :woken(time)
+  decreases to
+
+  claim if is_undisturbed(pid, events[from..to]) {
+    state_at_end(pid, starting, events[..to]) == :woken(time)
+  }
+
+  if to > from { wait_lasts(starting, events, from, to - 1, pid, time) }
+}
+
+proof fn findings_stay(starting: TaskTable, events: [Event], at: Int) {
+  require 0 <= at <= events.size
+
+  claim responses_in(starting, events[..at]).is_prefix_of(responses_in(starting, events))
+  claim inconsistencies_in(starting, events[..at])
+    .is_prefix_of(inconsistencies_in(starting, events))
+
+  if at < events.size { findings_stay(starting, events[..events.size - 1], at) }
+}
