@@ -105,3 +105,83 @@ proof fn findings_stay(starting: TaskTable, events: [Event], at: Int) {
 
   if at < events.size { findings_stay(starting, events[..events.size - 1], at) }
 }
+
+// ## Cuts
+
+// It makes no difference where a trace is cut.
+pub proof fn cut_changes_nothing(starting: TaskTable, events: [Event], cut: Size) {
+  require cut <= events.size
+
+  claim {
+    whole = replay(starting, events)
+    early = replay(starting, events[..cut])
+    late = replay(early.ending, events[cut..])
+    whole.ending == late.ending
+      and whole.responses == early.responses + late.responses
+      and whole.inconsistencies == early.inconsistencies + late.inconsistencies
+  }
+
+  carries_on(starting, events[..cut], replay(starting, events[..cut]).ending, events[cut..])
+}
+
+// Nor how often: if each chunk is replayed from the ending states of the one before, then the
+// reports add up to the one on the whole trace.
+pub proof fn chunks_add_up(chunks: [List<Event>], reports: [Report], whole: Report) {
+  require chunks.size == reports.size and chunks.size > 0
+  require is_run(chunks, reports)
+  require is_report_on(whole, Map(), chunks.flat_map(chunk => chunk))
+
+  claim whole.ending == reports[reports.size - 1].ending
+  claim whole.responses == reports.flat_map(report => report.responses)
+  claim whole.inconsistencies == reports.flat_map(report => report.inconsistencies)
+
+  run_adds_up(chunks, reports)
+}
+
+spec fn is_run(chunks: [List<Event>], reports: [Report]) -> Bool {
+  chunks.size == reports.size and every number, report in reports {
+    is_report_on(
+      report,
+      if number == 0 { Map() } else { reports[number - 1].ending },
+      chunks[number],
+    )
+  }
+}
+
+proof fn run_adds_up(chunks: [List<Event>], reports: [Report]) {
+  require is_run(chunks, reports) and chunks.size > 0
+
+  spec events = chunks.flat_map(chunk => chunk)
+  claim every pid: Pid {
+    reports[reports.size - 1].ending.get(pid) == state_at_end(pid, Map(), events)
+  }
+
+  claim reports.flat_map(report => report.responses) == responses_in(Map(), events)
+  claim reports.flat_map(report => report.inconsistencies) == inconsistencies_in(Map(), events)
+
+  last = chunks.size - 1
+  if last > 0 {
+    run_adds_up(chunks[..last], reports[..last])
+    carries_on(
+      Map(),
+      chunks[..last].flat_map(chunk => chunk),
+      reports[last - 1].ending,
+      chunks[last],
+    )
+  }
+}
+
+proof fn carries_on(starting: TaskTable, early: [Event], middle: TaskTable, late: [Event]) {
+  require every pid: Pid { middle.get(pid) == state_at_end(pid, starting, early) }
+
+  claim every pid: Pid {
+    state_at_end(pid, starting, early + late) == state_at_end(pid, middle, late)
+  }
+
+  claim responses_in(starting, early + late)
+    == responses_in(starting, early) + responses_in(middle, late)
+  claim inconsistencies_in(starting, early + late)
+    == inconsistencies_in(starting, early) + inconsistencies_in(middle, late)
+
+  if late.size > 0 { carries_on(starting, early, middle, late[..late.size - 1]) }
+}
