@@ -26,13 +26,18 @@ pub type Trace {
         and @inconsistencies == old @inconsistencies)
   }
 
+  claim every method { @serial == old @serial }
+  claim @waiting_events == @waiting.map(events => events.size).sum()
+
 pub Trace is Bytes
 
 // What a worker needs in order to replay a chunk.
 pub data Work { starting: TaskTable, events: List<Event> }
 
 pub fn Trace.new(serial: Size) -> Trace {
-  claim result.done == 0 and result.states.is_empty() and result.histograms.is_empty()
+  claim result.serial == serial and result.done == 0 and result.waiting.is_empty()
+  claim result.states.is_empty() and result.histograms.is_empty()
+  claim result.inconsistencies.is_empty() and result.times_issued == 0
 
   Trace { serial }
 }
@@ -46,8 +51,16 @@ pub fn Trace.check_is_next(self, number: Size) {
 }
 
 pub fn Trace.add_chunk(edit self, number: Size, events: [Event]) {
-  claim @done == old @done
+  claim succeeds == (number == old @done + old @waiting.size)
+  claim if fails { identical(self, old self) }
+  claim @done == old @done and @times_issued == old @times_issued
   claim if succeeds { @waiting[number - @done] == events }
+
+  // The chunks that were already waiting are kept, with their numbers.
+  claim if succeeds {
+    @waiting.size == old @waiting.size + 1
+      and every index in 0..old @waiting.size { @waiting[index] == (old @waiting)[index] }
+  }
 
   @check_is_next(number)
   @waiting.push_back(copy events)
