@@ -27,3 +27,7 @@ pub fn Event.names(self, pid: Pid) -> Bool {
     :switch(from, _, to) => from == pid or to == pid
   }
 }
+
+pub spec fn is_named(pid: Pid, events: [Event]) -> Bool {
+  any event in events { event.names(pid) }
+}

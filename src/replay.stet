@@ -4,7 +4,7 @@ must not panic
 part replay_rules
 
 import bytes { Bytes }
-import ./events { Event, Nanos, Pid }
+import ./events { Event, Nanos, Pid, is_named }
 
 pub type TaskState =
   | running

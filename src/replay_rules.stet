@@ -185,3 +185,18 @@ proof fn carries_on(starting: TaskTable, early: [Event], middle: TaskTable, late
 
   if late.size > 0 { carries_on(starting, early, middle, late[..late.size - 1]) }
 }
+
+// ## Tasks that a chunk doesn't name
+
+pub proof fn only_named_tasks_are_touched(starting: TaskTable, events: [Event]) {
+  claim every pid: Pid {
+    is_named(pid, events) or state_at_end(pid, starting, events) == starting.get(pid)
+  }
+
+  claim every response in responses_in(starting, events) { is_named(response.pid, events) }
+  claim every found in inconsistencies_in(starting, events) { is_named(found.pid, events) }
+
+  if events.size > 0 {
+    only_named_tasks_are_touched(starting, events[..events.size - 1])
+  }
+}

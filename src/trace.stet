@@ -1,7 +1,7 @@
 // One trace, and how far its analysis has got. Other modules can't write its fields, so these
 // methods are the only way to release a chunk or to count one.
 import bytes { Bytes }
-import ./events { Event, Pid }
+import ./events { Event, Pid, is_named }
 import ./histogram { Histograms }
 import ./refusal { Refusal }
 import ./replay { Inconsistency, Report, TaskTable }
@@ -85,6 +85,7 @@ pub fn Trace.issue(edit self, number: Size) -> Work {
   }
 
   claim @done == old @done and @waiting == old @waiting
+  claim if fails { identical(self, old self) } else { @times_issued == old @times_issued + 1 }
 
   @check_is_ready(number)
   @times_issued += 1
@@ -98,7 +99,17 @@ pub fn Trace.record(edit self, number: Size, report: Report) {
       and old @waiting.size > 0
       and fits(report, old @states, (old @waiting)[0]))
   claim if fails { identical(self, old self) }
-  claim if succeeds { @done == number + 1 and @states == report.ending }
+  claim if succeeds {
+    @done == number + 1 and @states == report.ending and @times_issued == 0
+  }
+
+  // A true report is never refused, which would hold up its trace for good.
+  claim if number == old @done
+      and old @waiting.size > 0
+      and replay.is_report_on(report, old @states, (old @waiting)[0]) {
+    succeeds
+  }
+
   claim if succeeds {
     histogram.has_gained(old @histograms, @histograms, report.responses)
   }
@@ -134,6 +145,16 @@ pub fn Trace.record(edit self, number: Size, report: Report) {
 // Catches a faulty worker that has lost or invented a task, which would spoil every later chunk. To
 // check the rest of its report would mean replaying the chunk here.
 fn fits(report: Report, starting: TaskTable, events: [Event]) -> Bool {
+  claim if replay.is_report_on(report, starting, events) { result }
+  claim if result {
+    every response in report.responses { is_named(response.pid, events) }
+  }
+
+  claim if result {
+    every inconsistency in report.inconsistencies { is_named(inconsistency.pid, events) }
+  }
+
+  proof replay.only_named_tasks_are_touched(starting, events)
   named = named_tasks(events)
   starting.all((pid, state) => named.has(pid) or report.ending.get(pid) == state)
     and report.ending.all((pid, _) => named.has(pid) or starting.has(pid))
@@ -156,8 +177,4 @@ fn named_tasks(events: [Event]) -> Set<Pid> {
   }
 
   named
-}
-
-spec fn is_named(pid: Pid, events: [Event]) -> Bool {
-  any event in events { event.names(pid) }
 }
