@@ -36,9 +36,11 @@ pub type Histograms = Map<Pid, Histogram>
 
 pub fn merge(edit histograms: Histograms, responses: [Response]) {
   claim has_gained(old histograms, histograms, responses)
+  claim has_summed_up(old histograms, histograms, responses)
 
   for index, response in responses {
     invariant has_gained(old histograms, histograms, responses[..index])
+    invariant has_summed_up(old histograms, histograms, responses[..index])
 
     histograms.get_or_insert(response.pid, Histogram {}).add(response.time())
   }
@@ -54,6 +56,34 @@ pub spec fn has_gained(before: Histograms, after: Histograms, responses: [Respon
     }
   }
 }
+
+// Whether each task's count and worst time took in its own responses, and no others. A task has a
+// histogram only once it has been measured.
+pub spec fn has_summed_up(before: Histograms, after: Histograms, responses: [Response]) -> Bool {
+  every pid: Pid {
+    after.has(pid) == (before.has(pid) or responses.any(each => each.pid == pid))
+      and total_in(after, pid) == total_in(before, pid) + responses.count(each => each.pid == pid)
+      and worst_in(after, pid) == max(worst_in(before, pid), longest(responses, pid))
+  }
+}
+
+// The longest of a task's response times, or 0 if it has none.
+spec fn longest(responses: [Response], pid: Pid) -> Int {
+  claim result >= 0
+  claim every each in responses { each.pid != pid or each.time() <= result }
+  claim result == 0 or any each in responses { each.pid == pid and each.time() == result }
+
+  last = responses.last() else return 0
+  earlier = longest(responses[..responses.size - 1], pid)
+  if last.pid == pid { max(earlier, last.time()) } else { earlier }
+}
+
+pub spec fn total_in(histograms: Histograms, pid: Pid) -> Int {
+  histogram = histograms.get(pid) else return 0
+  histogram.counts.values().sum()
+}
+
+pub spec fn worst_in(histograms: Histograms, pid: Pid) -> Int { histograms.get(pid)?.worst else 0 }
 
 spec fn count_in(histograms: Histograms, pid: Pid, bucket: Bucket) -> Int {
   histogram = histograms.get(pid) else return 0

@@ -112,6 +112,7 @@ pub fn Trace.record(edit self, number: Size, report: Report) {
 
   claim if succeeds {
     histogram.has_gained(old @histograms, @histograms, report.responses)
+      and histogram.has_summed_up(old @histograms, @histograms, report.responses)
   }
 
   claim if succeeds {
