@@ -7,7 +7,9 @@ import ./events { Event }
 import ./queries { Question, View }
 import ./refusal { Refusal }
 import ./replay { Report }
-import ./trace { Trace, Work }
+import ./trace {
+  Trace, Work, has_added, has_issued, has_recorded, is_blank, is_ready, is_true_report,
+}
 
 const max_name_size = 64
 const name_characters = ascii_set_where(c => c.is_letter() or c.is_digit() or c is '.' | '_' | '-')
@@ -43,6 +45,11 @@ pub fn new() -> State { State {} }
 
 // Refuses a chunk before the engine spends a write on it.
 pub fn precheck(state: State, command: Command) fails Refusal {
+  // It refuses nothing that `execute` would take.
+  claim fails
+    == (command is :add_chunk(name, number, events)
+      and not can_add(state, name, number, events.size))
+
   if command is :add_chunk(name, number, events) {
     state.check_can_add(name, number, events.size, quota)
   }
@@ -52,6 +59,47 @@ pub fn precheck(state: State, command: Command) fails Refusal {
 pub fn may_grow(command: Command) -> Bool { command is :add_chunk(_, _, _) }
 
 pub fn execute(edit state: State, command: Command) -> Answer fails Refusal {
+  // A command leaves the other traces alone, and one that's refused changes nothing at all.
+  claim every name: TraceName {
+    name == target_of(command) or identical(state.traces.get(name), (old state).traces.get(name))
+  }
+
+  claim if fails { identical(state, old state) }
+
+  // What it does to its own trace.
+  claim if command is :add_chunk(name, number, events) {
+    succeeds == can_add(old state, name, number, events.size)
+      and if succeeds { has_taken_chunk(old state, state, name, events) }
+  }
+
+  claim if command is :issue(chunk) {
+    succeeds == (trace_for(old state, chunk) is some(before) and is_ready(before, chunk.number))
+      and if succeeds {
+        result is :issued(work, attempt)
+          and trace_for(old state, chunk) is some(before)
+          and trace_for(state, chunk) is some(after)
+          and has_issued(before, after, work)
+          and attempt == after.times_issued
+      }
+  }
+
+  claim if command is :record(chunk, report) {
+    (if trace_for(old state, chunk) is some(before)
+        and is_true_report(before, chunk.number, report) {
+      succeeds
+    })
+      and if succeeds {
+        trace_for(old state, chunk) is some(before)
+          and trace_for(state, chunk) is some(after)
+          and is_ready(before, chunk.number)
+          and has_recorded(before, after, report)
+      }
+  }
+
+  claim if command is :drop(name) {
+    succeeds == (old state).traces.has(name) and not state.traces.has(name)
+  }
+
   match command {
     :add_chunk(name, number, events) => {
       state.check_can_add(name, number, events.size, quota)
@@ -100,6 +148,8 @@ fn State.trace_of(self, chunk: ChunkId) -> edit Trace? {
 }
 
 fn State.check_can_add(self, name: TraceName, number: Size, event_count: Size, limits: Quota) {
+  claim if limits == quota { succeeds == can_add(self, name, number, event_count) }
+
   if @traces.get(name) is some(trace) {
     trace.check_is_next(number)
   } else {
@@ -111,4 +161,38 @@ fn State.check_can_add(self, name: TraceName, number: Size, event_count: Size, l
   for _, trace in @traces { waiting_events += trace.waiting_events }
 
   if waiting_events > limits.waiting_events { fail Refusal.full }
+}
+
+// ## Terms for the claims
+
+spec fn target_of(command: Command) -> TraceName {
+  match command {
+    :add_chunk(name, _, _) | :drop(name) => name
+    :issue(chunk) | :record(chunk, _) => chunk.name
+  }
+}
+
+// The trace that a chunk belongs to, which isn't a later one with the same name.
+spec fn trace_for(state: State, chunk: ChunkId) -> Trace? {
+  found = try state.traces.get(chunk.name)
+  if found.serial == chunk.serial { found } else { none }
+}
+
+// The limits are README.md's, and are written out so that a slip in `quota` is caught.
+spec fn can_add(state: State, name: TraceName, number: Int, event_count: Int) -> Bool {
+  is_next = match state.traces.get(name) {
+    some(found) => number == found.done + found.waiting.size
+    none => number == 0 and state.traces.size < 10_000
+  }
+
+  is_next and state.traces.values().sum(each => each.waiting_events) + event_count <= 10_000_000
+}
+
+// A chunk joins its trace, or else begins one that inherits nothing.
+spec fn has_taken_chunk(before: State, after: State, name: TraceName, events: [Event]) -> Bool {
+  now = after.traces.get(name) else return false
+  match before.traces.get(name) {
+    some(was) => has_added(was, now, events)
+    none => is_blank(now) and now.waiting.size == 1 and now.waiting[0] == events
+  }
 }

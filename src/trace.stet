@@ -35,9 +35,7 @@ pub Trace is Bytes
 pub data Work { starting: TaskTable, events: List<Event> }
 
 pub fn Trace.new(serial: Size) -> Trace {
-  claim result.serial == serial and result.done == 0 and result.waiting.is_empty()
-  claim result.states.is_empty() and result.histograms.is_empty()
-  claim result.inconsistencies.is_empty() and result.times_issued == 0
+  claim result.serial == serial and is_blank(result) and result.waiting.is_empty()
 
   Trace { serial }
 }
@@ -53,14 +51,7 @@ pub fn Trace.check_is_next(self, number: Size) {
 pub fn Trace.add_chunk(edit self, number: Size, events: [Event]) {
   claim succeeds == (number == old @done + old @waiting.size)
   claim if fails { identical(self, old self) }
-  claim @done == old @done and @times_issued == old @times_issued
-  claim if succeeds { @waiting[number - @done] == events }
-
-  // The chunks that were already waiting are kept, with their numbers.
-  claim if succeeds {
-    @waiting.size == old @waiting.size + 1
-      and every index in 0..old @waiting.size { @waiting[index] == (old @waiting)[index] }
-  }
+  claim if succeeds { has_added(old self, self, events) }
 
   @check_is_next(number)
   @waiting.push_back(copy events)
@@ -79,13 +70,8 @@ fn Trace.check_is_ready(self, number: Size) {
 
 pub fn Trace.issue(edit self, number: Size) -> Work {
   // A chunk is released exactly when all before it are recorded, and with the recorded states.
-  claim succeeds == (number == old @done and old @waiting.size > 0)
-  claim if succeeds {
-    result.starting == old @states and result.events == (old @waiting)[0]
-  }
-
-  claim @done == old @done and @waiting == old @waiting
-  claim if fails { identical(self, old self) } else { @times_issued == old @times_issued + 1 }
+  claim succeeds == is_ready(old self, number)
+  claim if fails { identical(self, old self) } else { has_issued(old self, self, result) }
 
   @check_is_ready(number)
   @times_issued += 1
@@ -94,43 +80,11 @@ pub fn Trace.issue(edit self, number: Size) -> Work {
 
 pub fn Trace.record(edit self, number: Size, report: Report) {
   // Only the first report for a chunk is taken, since `done` then moves past its number for good.
-  claim succeeds
-    == (number == old @done
-      and old @waiting.size > 0
-      and fits(report, old @states, (old @waiting)[0]))
-  claim if fails { identical(self, old self) }
-  claim if succeeds {
-    @done == number + 1 and @states == report.ending and @times_issued == 0
-  }
+  claim succeeds == (is_ready(old self, number) and fits(report, old @states, (old @waiting)[0]))
+  claim if fails { identical(self, old self) } else { has_recorded(old self, self, report) }
 
   // A true report is never refused, which would hold up its trace for good.
-  claim if number == old @done
-      and old @waiting.size > 0
-      and replay.is_report_on(report, old @states, (old @waiting)[0]) {
-    succeeds
-  }
-
-  claim if succeeds {
-    histogram.has_gained(old @histograms, @histograms, report.responses)
-      and histogram.has_summed_up(old @histograms, @histograms, report.responses)
-  }
-
-  claim if succeeds {
-    @inconsistencies == old @inconsistencies + report.inconsistencies
-  }
-
-  // Whatever a worker sends, a task that the chunk doesn't name keeps its state.
-  claim if succeeds {
-    every pid: Pid {
-      is_named(pid, (old @waiting)[0]) or @states.get(pid) == (old @states).get(pid)
-    }
-  }
-
-  // The chunks behind it keep their numbers.
-  claim if succeeds {
-    @waiting.size == old @waiting.size - 1
-      and every index in 0..@waiting.size { @waiting[index] == (old @waiting)[index + 1] }
-  }
+  claim if is_true_report(old self, number, report) { succeeds }
 
   @check_is_ready(number)
   if not fits(report, @states, @waiting[0]) { fail Refusal.misfit }
@@ -178,4 +132,67 @@ fn named_tasks(events: [Event]) -> Set<Pid> {
   }
 
   named
+}
+
+// ## Terms for the claims, here and on the server's commands
+
+// Whether the chunk has been added, and all before it are recorded and it isn't.
+pub spec fn is_ready(trace: Trace, number: Int) -> Bool {
+  number == trace.done and trace.waiting.size > 0
+}
+
+pub spec fn is_true_report(trace: Trace, number: Int, report: Report) -> Bool {
+  is_ready(trace, number) and replay.is_report_on(report, trace.states, trace.waiting[0])
+}
+
+pub spec fn is_blank(trace: Trace) -> Bool {
+  trace.done == 0
+    and trace.times_issued == 0
+    and trace.states.is_empty()
+    and trace.histograms.is_empty()
+    and trace.inconsistencies.is_empty()
+}
+
+spec fn has_same_progress(before: Trace, after: Trace) -> Bool {
+  after.serial == before.serial
+    and after.done == before.done
+    and identical(after.states, before.states)
+    and identical(after.histograms, before.histograms)
+    and after.inconsistencies == before.inconsistencies
+}
+
+// The new chunk is last, and those that were already waiting are kept, with their numbers.
+pub spec fn has_added(before: Trace, after: Trace, events: [Event]) -> Bool {
+  has_same_progress(before, after)
+    and after.times_issued == before.times_issued
+    and after.waiting.size == before.waiting.size + 1
+    and after.waiting[before.waiting.size] == events
+    and every index in 0..before.waiting.size { after.waiting[index] == before.waiting[index] }
+}
+
+// The first waiting chunk goes out with the recorded states, and stays until it's counted.
+pub spec fn has_issued(before: Trace, after: Trace, work: Work) -> Bool {
+  before.waiting.size > 0
+    and work.starting == before.states
+    and work.events == before.waiting[0]
+    and has_same_progress(before, after)
+    and after.waiting == before.waiting
+    and after.times_issued == before.times_issued + 1
+}
+
+// The report is counted once, and the chunks behind it keep their numbers. Whatever a worker sends,
+// a task that the chunk doesn't name keeps its state.
+pub spec fn has_recorded(before: Trace, after: Trace, report: Report) -> Bool {
+  after.serial == before.serial
+    and after.done == before.done + 1
+    and after.times_issued == 0
+    and after.states == report.ending
+    and histogram.has_gained(before.histograms, after.histograms, report.responses)
+    and histogram.has_summed_up(before.histograms, after.histograms, report.responses)
+    and after.inconsistencies == before.inconsistencies + report.inconsistencies
+    and after.waiting.size == before.waiting.size - 1
+    and (every index in 0..after.waiting.size { after.waiting[index] == before.waiting[index + 1] })
+    and every pid: Pid {
+      is_named(pid, before.waiting[0]) or after.states.get(pid) == before.states.get(pid)
+    }
 }
