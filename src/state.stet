@@ -25,6 +25,8 @@ data Quota { traces: Size, waiting_events: Size }
 const quota = Quota { traces: 10_000, waiting_events: 10_000_000 }
 
 pub type State { traces: Map<TraceName, Trace> = Map(), next_serial: Size = 0 }
+  claim every _, each in @traces { each.serial < @next_serial }
+
 pub State is Bytes
 
 pub type Command =
@@ -98,6 +100,21 @@ pub fn execute(edit state: State, command: Command) -> Answer fails Refusal {
 
   claim if command is :drop(name) {
     succeeds == (old state).traces.has(name) and not state.traces.has(name)
+  }
+
+  // A chunk of a dropped trace can never be issued or counted, even if its name is used again.
+  claim if command is :drop(name) {
+    every chunk: ChunkId {
+      if chunk.name == name and trace_for(old state, chunk) is not none { is_dropped(state, chunk) }
+    }
+  }
+
+  claim every chunk: ChunkId {
+    if is_dropped(old state, chunk) { is_dropped(state, chunk) }
+  }
+
+  claim if command is :issue(chunk) | :record(chunk, _) and is_dropped(old state, chunk) {
+    fails Refusal.no_trace
   }
 
   match command {
@@ -176,6 +193,10 @@ spec fn target_of(command: Command) -> TraceName {
 spec fn trace_for(state: State, chunk: ChunkId) -> Trace? {
   found = try state.traces.get(chunk.name)
   if found.serial == chunk.serial { found } else { none }
+}
+
+spec fn is_dropped(state: State, chunk: ChunkId) -> Bool {
+  chunk.serial < state.next_serial and trace_for(state, chunk) is none
 }
 
 // The limits are README.md's, and are written out so that a slip in `quota` is caught.
