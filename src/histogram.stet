@@ -85,7 +85,7 @@ pub spec fn total_in(histograms: Histograms, pid: Pid) -> Int {
 
 pub spec fn worst_in(histograms: Histograms, pid: Pid) -> Int { histograms.get(pid)?.worst else 0 }
 
-spec fn count_in(histograms: Histograms, pid: Pid, bucket: Bucket) -> Int {
+pub spec fn count_in(histograms: Histograms, pid: Pid, bucket: Bucket) -> Int {
   histogram = histograms.get(pid) else return 0
   histogram.counts.get(bucket) else 0
 }

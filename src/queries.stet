@@ -1,7 +1,7 @@
 // What engineers can ask about a trace. These run in the engine, so they only copy out what's
 // needed, and leave the sorting and wording to the session.
 import ./events { Nanos, Pid }
-import ./histogram { Bucket }
+import ./histogram { Bucket, count_in, total_in, worst_in }
 import ./replay { Inconsistency }
 import ./trace { Trace }
 
@@ -18,6 +18,8 @@ pub type View =
   | inconsistencies(List<Inconsistency>)
 
 pub fn answer(trace: Trace, question: Question) -> View {
+  claim is_answer(result, trace, question)
+
   match question {
     :status => :status(trace.done, trace.chunk_count(), trace.inconsistencies.size)
     :tasks => :tasks(trace.histograms.map((pid, times) => TaskSummary {
@@ -30,5 +32,27 @@ pub fn answer(trace: Trace, question: Question) -> View {
       if skipped > trace.inconsistencies.size { return :inconsistencies([]) }
       :inconsistencies(copy trace.inconsistencies[skipped..].first_items(page_size))
     }
+  }
+}
+
+// Whether a view shows just what the trace has recorded.
+pub spec fn is_answer(view: View, trace: Trace, question: Question) -> Bool {
+  match question {
+    :status => view is :status(done, added, inconsistencies)
+      and done == trace.done
+      and added == trace.done + trace.waiting.size
+      and inconsistencies == trace.inconsistencies.size
+    :tasks => view is :tasks(summaries)
+      and summaries.map(task => task.pid) == trace.histograms.keys()
+      and every task in summaries {
+        task.count == total_in(trace.histograms, task.pid)
+          and task.worst == worst_in(trace.histograms, task.pid)
+      }
+    :histogram(pid) => view is :histogram(counts) and every bucket: Bucket {
+      (counts.get(bucket) else 0) == count_in(trace.histograms, pid, bucket)
+    }
+    :inconsistencies(skipped) => view is :inconsistencies(page)
+      and page.size == min(max(trace.inconsistencies.size - skipped, 0), 10_000)
+      and every index, found in page { found == trace.inconsistencies[skipped + index] }
   }
 }

@@ -146,6 +146,27 @@ pub fn execute(edit state: State, command: Command) -> Answer fails Refusal {
 }
 
 pub fn look_up(state: State, query: Query) -> Found {
+  // Every chunk that can be released is offered to the workers, and no other.
+  claim if query is :ready_chunks {
+    result is :ready_chunks(chunks)
+      and (every chunk in chunks {
+        trace_for(state, chunk) is some(found) and is_ready(found, chunk.number)
+      })
+      and every name, found in state.traces {
+        if found.waiting.size > 0 {
+          chunks.has(ChunkId { name, serial: found.serial, number: found.done })
+        }
+      }
+  }
+
+  // A question is answered from its own trace.
+  claim if query is :about(name, question) {
+    match state.traces.get(name) {
+      some(found) => result is :view(view) and queries.is_answer(view, found, question)
+      none => result is :no_trace
+    }
+  }
+
   match query {
     :ready_chunks => :ready_chunks(state.traces.filter_map((name, trace) => ChunkId {
       name,
