@@ -29,12 +29,21 @@ pub fn Dispatcher.new(lease_time: Duration) -> Dispatcher { Dispatcher { lease_t
 
 // Takes a new list of all the chunks that are ready, and ends the leases that have expired.
 pub fn Dispatcher.refresh(edit self, ready: [ChunkId], now: MonotonicTime) {
+  // No chunk is stranded: it's on offer, or else its worker still has time.
+  claim every chunk in ready {
+    @free.has(chunk) or (@held.get(chunk) is some(holder) and now < holder.expires)
+  }
+
   still_ready = Set.of(ready)
   @free.retain(chunk => still_ready.has(chunk))
   @held.retain((chunk, holder) => still_ready.has(chunk) and now < holder.expires)
 
   already_free = Set.of(@free.map(chunk => chunk))
-  for chunk in ready {
+  for index, chunk in ready {
+    invariant every each in already_free { @free.has(each) }
+    invariant every each in ready[..index] { @free.has(each) or @held.has(each) }
+    invariant every _, holder in @held { now < holder.expires }
+
     if not already_free.has(chunk) and not @held.has(chunk) { @free.push_back(chunk) }
   }
 
@@ -42,6 +51,12 @@ pub fn Dispatcher.refresh(edit self, ready: [ChunkId], now: MonotonicTime) {
 }
 
 pub fn Dispatcher.lease(edit self, now: MonotonicTime) -> Lease? {
+  claim (result is none) == (old @free).is_empty()
+  claim if result is some(lease) {
+    lease.chunk == (old @free)[0]
+      and @held.get(lease.chunk) == Holder { lease_id: lease.id, expires: now + @lease_time }
+  }
+
   chunk = try @free.pop_front()
   @lease_count += 1
   @held[chunk] = Holder { lease_id: @lease_count, expires: now + @lease_time }
@@ -50,6 +65,12 @@ pub fn Dispatcher.lease(edit self, now: MonotonicTime) -> Lease? {
 
 // Does nothing for a lease that has expired, since another worker may hold the chunk by now.
 pub fn Dispatcher.release(edit self, chunk: ChunkId, lease_id: Size) {
+  claim if (old @held).get(chunk)?.lease_id == lease_id {
+    @free.has(chunk) and not @held.has(chunk)
+  } else {
+    @free == old @free and identical(@held, old @held)
+  }
+
   if @held.get(chunk)?.lease_id != lease_id { return }
   @held.swap_remove(chunk)
   @free.push_back(chunk)
