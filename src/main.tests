@@ -287,6 +287,79 @@ test "two workers that report the same chunk at once are counted once" {
   })
 }
 
+// ## Time limits
+
+// Says nothing more, and expects the server to hang up, silently, within 2 s of `limit`.
+fn expect_closed_after(connection: Str, limit: Duration) {
+  early = write_bytes_until(connection, "", limit - 2s, _ => false)
+  expect early.bytes().is_empty() and not early.is_closed()
+  late = write_bytes_until(connection, "", 4s, _ => false)
+  expect late.bytes().is_empty() and late.is_closed()
+}
+
+test "a connection is closed after ten silent minutes between requests" {
+  with_server(() => {
+    expect ask("STATUS boot") == "ERR no_trace\n"
+    wait(5m)
+    expect ask("STATUS boot") == "ERR no_trace\n"
+    expect_closed_after("engineer", 10m)
+  })
+}
+
+test "a connection is closed after one silent minute in a request, and its chunk isn't added" {
+  with_server(() => {
+    expect ask("STATUS boot") == "ERR no_trace\n"
+    expect send("engineer", each("PUT bo", "PUT boot 0\n", "PUT boot 0\nwakeup 100 7\nEN")) == ""
+    expect_closed_after("engineer", 59s)  // `send` has waited for a second.
+    expect send("other", "STATUS boot\n") == "ERR no_trace\n"
+  })
+}
+
+test "a request may take over a minute, as long as it keeps arriving" {
+  with_server(() => {
+    for line in ["PUT boot 0\n", "wakeup 100 7\n"] {
+      expect send("engineer", line) == ""
+      wait(55s)
+    }
+
+    expect send("engineer", "END\n") == "OK\n"
+  })
+}
+
+test "a worker may report for ten minutes after its lease, and then has the usual limit again" {
+  with_server(() => {
+    put_boot_trace()
+    expect send("ann", "TAKE\n") == first_chunk
+    wait(60s + 10m - 2s)
+    expect send("ann", first_report) == "OK\n"
+    expect_closed_after("ann", 10m)
+  })
+}
+
+test "a worker is cut off ten minutes after its lease, or after one silent minute in its report" {
+  with_server(() => {
+    put_boot_trace()
+    expect send("ann", "TAKE\n") == first_chunk
+    (last_words, limit) = each(("", 60s + 10m), ("REP", 60s), ("REPORT\ntask 7 woken 100\n", 60s))
+    expect send("ann", last_words) == ""
+    expect_closed_after("ann", limit - 1s)
+    expect send("bo", "TAKE\n") == first_chunk
+  })
+}
+
+test "--lease sets when a chunk is issued again, and how long its first worker may report" {
+  settings: [Str] = ["serve", "--listen", "0.0.0.0:8090", "--data", "data", "--lease", "5m"]
+  scenarios.run(main, settings: settings, () => {
+    put_boot_trace()
+    expect send("ann", "TAKE\n") == first_chunk
+    wait(5m - 3s)
+    expect send("bo", "TAKE\n") == ""
+    wait(3s)
+    expect receive("bo") == first_chunk
+    expect_closed_after("ann", 10m - 1s)
+  })
+}
+
 // ## The real worker
 
 // Workers have a machine of their own, so that a crash of the server's spares them.
