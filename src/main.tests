@@ -44,6 +44,14 @@ test "a bad line closes the connection, and its chunk isn't added" {
   })
 }
 
+test "a line may have 256 bytes, and has to be text" {
+  with_server(() => {
+    expect ask("STATUS boot".pad_end(256)) == "ERR no_trace\n"
+    expect ask("STATUS boot".pad_end(257)) == "ERR too_large\n"
+    expect write_bytes("stranger", [0xff, '\n'], 1s).bytes() == "ERR malformed\n".bytes
+  })
+}
+
 test "a confirmed chunk survives a power failure and a shutdown" {
   with_server(() => {
     expect put("boot", 0, "wakeup 100 7\n") == "OK\n"
@@ -108,6 +116,31 @@ test "separate traces are worked on at the same time" {
     expect put("idle", 0, "") == "OK\n"
     replies = simulate(only: [], () => tasks.map_index(3, i => send("worker-{i}", "TAKE\n")))
     expect replies.sorted() == ["", first_chunk, "CHUNK idle 0\nEND\n"]
+  })
+}
+
+test "traces take turns, even when one has more chunks waiting" {
+  with_server(() => {
+    for name in ["a", "b"] {
+      for number in 0..2 { expect put(name, number, "") == "OK\n" }
+    }
+
+    for heading in ["a 0", "b 0", "a 1", "b 1"] {
+      expect send("ann", "TAKE\n") == "CHUNK {heading}\nEND\n"
+      expect send("ann", "REPORT\nEND\n") == "OK\n"
+    }
+  })
+}
+
+test "the longest report that a chunk can need is accepted" {
+  with_server(() => {
+    expect put("boot", 0, "wakeup 100 7\n") == "OK\n"
+    expect put("boot", 1, "switch 110 8 sleeping 9\n") == "OK\n"
+    expect send("ann", "TAKE\n") == first_chunk
+    expect send("ann", first_report) == "OK\n"
+    _ = send("ann", "TAKE\n")
+    states = "task 7 woken 100\ntask 8 sleeping\ntask 9 running\n"
+    expect send("ann", "REPORT\n{states}inconsistency 9 110 unknown\nEND\n") == "OK\n"
   })
 }
 
@@ -229,6 +262,46 @@ test "a report on a dropped trace isn't counted for a new one with the same name
     expect receive("bo") == "CHUNK boot 0\nwakeup 999 7\nEND\n"
     expect send("ann", first_report) == "ERR no_trace\n"
     expect ask("STATUS boot") == "OK done 0 of 1 inconsistencies 0\n"
+  })
+}
+
+test "a report and a TAKE that race with a DROP leave the new trace untouched" {
+  with_server(() => {
+    put_boot_trace()
+    expect send("ann", "TAKE\n") == first_chunk
+    delay = each(0ms, 500ms)
+    (reported, taken, replaced) = simulate(
+      only: [],
+      () => tasks.all(
+        () => send("ann", first_report),
+        () => send("bo", "TAKE\n"),
+        () => {
+          _ = tasks.sleep(delay)
+          send("engineer", "DROP boot\nPUT boot 0\nwakeup 999 7\nEND\n")
+        },
+      ),
+    )
+
+    expect replaced == "OK\nOK\n"
+    expect reported is "OK\n" | "ERR no_trace\n"
+    new_chunk = "CHUNK boot 0\nwakeup 999 7\nEND\n"
+    if taken != new_chunk {
+      expect taken == second_chunk and reported == "OK\n"
+      expect send("bo", second_report + "TAKE\n") == "ERR no_trace\n{new_chunk}"
+    }
+
+    expect ask("STATUS boot") == "OK done 0 of 1 inconsistencies 0\n"
+  })
+}
+
+test "a worker that's offered a chunk as its trace is dropped gets another trace's" {
+  with_server(() => {
+    put_boot_trace()
+    expect put("idle", 0, "") == "OK\n"
+    set_disk_fault(:slow(3s))
+    expect ask("DROP boot") == ""
+    reply = write_bytes("ann", "TAKE\n", 20s)
+    expect reply.bytes() == "CHUNK idle 0\nEND\n".bytes
   })
 }
 
@@ -397,6 +470,21 @@ test "a real worker carries on after the server restarts" {
     wait(5s)
     expect send("later", "TASKS boot\n") == "OK\ntask 7 count 1 worst 50\nEND\n"
     expect process.stderr().contains("reconnecting")
+    process.signal(:kill)
+  })
+}
+
+test "a real worker is back within 5 s, however long the server was away" {
+  with_server(() => {
+    process = start_worker()
+    expect put("boot", 0, "") == "OK\n"
+    scenarios.kill()
+    wait(each(3m, 3m + 2s, 3m + 4s))
+    start([])
+
+    expect send("later", "PUT boot 1\nEND\n") == "OK\n"
+    wait(5s)
+    expect send("later", "STATUS boot\n") == "OK done 2 of 2 inconsistencies 0\n"
     process.signal(:kill)
   })
 }
