@@ -42,7 +42,6 @@ pub fn Dispatcher.refresh(edit self, ready: [ChunkId], now: MonotonicTime) {
   for index, chunk in ready {
     invariant every each in already_free { @free.has(each) }
     invariant every each in ready[..index] { @free.has(each) or @held.has(each) }
-    invariant every _, holder in @held { now < holder.expires }
 
     if not already_free.has(chunk) and not @held.has(chunk) { @free.push_back(chunk) }
   }

@@ -47,8 +47,6 @@ pub proof fn bad_switch_is_reported(starting: TaskTable, events: [Event], at: Si
   claim any found in replay(starting, events).inconsistencies {
     found.pid == pid and found.time == events[at].time
   }
-
-  findings_stay(starting, events, at + 1)
 }
 
 proof fn wait_is_kept(
@@ -73,7 +71,6 @@ proof fn wait_is_kept(
     }
   } by {
     wait_lasts(starting, events, from, from + index, pid, time)
-    findings_stay(starting, events, from + index + 1)
   }
 }
 
@@ -94,16 +91,6 @@ proof fn wait_lasts(
   }
 
   if to > from { wait_lasts(starting, events, from, to - 1, pid, time) }
-}
-
-proof fn findings_stay(starting: TaskTable, events: [Event], at: Int) {
-  require 0 <= at <= events.size
-
-  claim responses_in(starting, events[..at]).is_prefix_of(responses_in(starting, events))
-  claim inconsistencies_in(starting, events[..at])
-    .is_prefix_of(inconsistencies_in(starting, events))
-
-  if at < events.size { findings_stay(starting, events[..events.size - 1], at) }
 }
 
 // ## Cuts
