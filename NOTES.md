@@ -37,4 +37,5 @@
 - Every reissue is logged. So are a chunk's first 20 inconsistencies, and a count of the rest.
   `INCONSISTENCIES` has them all, even those that a crash kept out of the log.
 - A connection is closed after ten silent minutes between requests, or one in the middle of a request.
-- The bundled worker never gives up. It reconnects after any failure, at least every 5 s.
+- The bundled worker never gives up. It reconnects after any failure, or two silent minutes from the
+  server, and waits at most 5 s between attempts.

@@ -489,6 +489,25 @@ test "a real worker is back within 5 s, however long the server was away" {
   })
 }
 
+test "a real worker reconnects after two minutes of silence from the server" {
+  with_server(() => {
+    process = start_worker()
+    expect put("boot", 0, "") == "OK\n"
+    wait(1s)
+    scenarios.partition([scenarios.host("analysis")])
+    wait(115s)
+    expect process.stderr() == ""
+    wait(5s)
+    expect process.stderr().contains("reconnecting")
+
+    scenarios.heal_network()
+    expect put("boot", 1, "") == "OK\n"
+    wait(15s)
+    expect ask("STATUS boot") == "OK done 2 of 2 inconsistencies 0\n"
+    process.signal(:kill)
+  })
+}
+
 test "a worker that keeps asking for a chunk can't hold up a shutdown" {
   with_server(() => {
     expect send("ann", "TAKE\nTAKE\nTAKE\n") == ""
