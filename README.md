@@ -72,27 +72,54 @@ dashes or underscores. A pid is at most 4,194,304. The server holds up to 10,000
 million waiting events, all in memory. Allow it 2 GB for those, and more for millions of tasks.
 
 ## What's proved
-About the replay (src/replay.stet):
-- An event changes only the tasks that it names.
+About the replay (src/replay.stet and src/replay_rules.stet):
+- An event changes only the tasks that it names. A switch leaves one task running, and the other
+  preempted, asleep or forgotten, as it says. An exit forgets its task. A wakeup starts a wait if
+  its task was asleep or unknown, and otherwise changes nothing.
 - Every response time runs from a wakeup of a task to that task's next switch-in, and is never
   negative. The wakeup is in the chunk or in its starting states, and a wait that's passed on in the
   ending states is a real one that hasn't ended.
-- One switch gives an inconsistency exactly when the task table doesn't show its task as runnable,
-  and a response time exactly when it shows the task as woken by then.
+- Every wait is measured at its task's next switch-in, or else passed on, unless the task first exits
+  or is switched out, or the switch-in is timed before the wakeup.
+- A report has one response for each switch to a task that had been woken by then, and one
+  inconsistency, with its cause, for each switch to a task that wasn't runnable. It has no others.
+- It makes no difference where or how often a trace is cut. If each chunk is replayed from the ending
+  states of the one before, the reports add up to the report on the whole trace.
 
-About one trace's progress (src/trace.stet and src/histogram.stet):
+About every command that changes the saved state (src/state.stet, src/trace.stet and
+src/histogram.stet):
+- It reaches its own trace and leaves the others alone. One that's refused changes nothing.
+- A chunk is added exactly when it's the next one, and there's room within 10,000 traces and 10
+  million waiting events. The events that count toward that are just those waiting. The chunks
+  already waiting are kept, and a new trace starts with no states or results.
 - A chunk is released exactly when it has been added, all before it are recorded and it isn't. It's
   released with the states that the last report gave.
-- Only one report is taken for a chunk. It adds each response once, to its own task's bucket, and
-  adds its inconsistencies. Nothing else changes the results, and a refused report changes nothing.
-- A report that's taken leaves the state of every task that its chunk doesn't name as it was.
+- Only one report is taken for a chunk. It adds each response once, to its own task's bucket, count
+  and worst time, and adds its inconsistencies. Only that, or dropping the trace, changes the results.
+- A true report on a chunk that's ready is never refused. Any report that's taken leaves the
+  state of every task that its chunk doesn't name as it was.
+- Once a trace is dropped, its chunks are never released or counted, even if its name is used again.
+
+About queries and leases (src/state.stet, src/queries.stet and src/dispatch.stet):
+- A query's numbers are those that its own trace has recorded.
+- The list of ready chunks has just those that can be released. Each time the dispatcher is given
+  that list, every chunk in it is put on offer, unless a worker's lease on it is still running. Ending
+  a worker's current lease puts its chunk back on offer.
+
+The proofs stop at those functions. Each is about a call that returns, so they don't rule out a
+crash in the server, or its running out of memory.
 
 ## What's only tested
-- Which state each event leaves its tasks in, that a replay reports all that its events find, and
-  that it makes no difference where a trace is cut.
-- That an honest report is never refused as a misfit, and that commands reach the right trace.
-- The protocol, the queries and worst times, the limits, the log, and reissuing a lost chunk.
+- The connections and the bundled worker: that they read and write the protocol faithfully, pass the
+  right chunk and report to the proved functions, and sort and word the answers. A generated test
+  compares the real server and worker with one replay of each whole trace.
+- That the dispatcher is kept up to date and waiting workers are woken, so that a lost chunk really
+  is issued again, and the order in which workers and traces take turns.
+- Which `ERR` a refusal gets, except `no_trace` for a dropped trace's chunk. The limits on lines,
+  chunks, connections and time, and the log.
 - That the rules hold across crashes, power failures and a bad disk, which are simulated.
 
+## What's checked as it runs
 The server doesn't replay chunks itself. If you write your own worker, the server checks on every
 report that no time is negative and that only the chunk's tasks are touched, and trusts the rest.
+When it loads a snapshot, it checks each trace's serial number and its count of waiting events.
