@@ -44,3 +44,11 @@ pub fn with_server<E>(port: net.Port, folder: Str, memory: Setting, check: fn() 
   check()
   if exec.stop(server, :term, 30s) is not :exited(0) { panic("the server didn't stop cleanly") }
 }
+
+// The worker is killed when the result is dropped.
+pub fn start_worker(port: net.Port) -> exec.Child {
+  program = Env.get("PROGRAM") else panic("PROGRAM isn't set")
+  command = exec.any_program(program, ["work", "--server", "127.0.0.1:{port}"])
+  :started(worker) = exec.start(command, exec.Start {}) else panic("the worker didn't start")
+  worker
+}

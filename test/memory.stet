@@ -1,8 +1,10 @@
 // Fills the built server's memory, which a simulated one doesn't run out of. PROGRAM is the
 // program's path, and PORT is a free port.
+import io
 import net
 import settings
-import ./harness { connect, with_server }
+import tasks
+import ./harness { Client, connect, start_worker, with_server }
 
 const time = 1_790_000_000_000_000_000
 
@@ -26,7 +28,103 @@ fn keep_a_large_backlog(port: net.Port) {
   })
 }
 
+// ## Each thing that can fill the server
+
+// What a trace's events leave in memory once they've been replayed.
+type Residue = nothing | states | histograms | inconsistencies
+
+const memory: Setting = "64M"
+
+fn events_leaving(residue: Residue) -> Text {
+  List
+    .filled_by(4_000, index => {
+      pid = index + 1
+      match residue {
+        :nothing => "exit {time} {pid}\n"
+        :states => "wakeup {time} {pid}\n"
+        :histograms =>
+          "wakeup {time} {pid}\nswitch {time + 5} 0 dead {pid}\nexit {time + 9} {pid}\n"
+        :inconsistencies => "switch {time} 0 preempted 7\n"
+      }
+    })
+    .join("")
+}
+
+// Adds traces of one chunk each until memory is full, and returns how many were taken.
+fn fill(edit client: Client, residue: Residue, waits_for_each: Bool) -> Int {
+  events = events_leaving(residue)
+  var count = 0
+  loop {
+    reply = client.ask("PUT t{count} 0\n{events}END\n")
+    if reply == "ERR unavailable" { return count }
+    if reply != "OK" {
+      panic("chunk {count} that leaves {residue.name} gave {reply}")
+    }
+
+    if waits_for_each { wait_until_counted(edit client, count) }
+    count += 1
+  }
+}
+
+fn is_counted(edit client: Client, trace: Int) -> Bool {
+  client.ask("STATUS t{trace}\n").starts_with("OK done 1 of 1 ")
+}
+
+fn wait_until_counted(edit client: Client, trace: Int) {
+  for _ in 0..30_000 {
+    if is_counted(edit client, trace) { return }
+    _ = tasks.sleep(1ms)
+  }
+
+  panic("trace {trace} was never counted")
+}
+
+// Each trace's status, and the first one's tasks.
+fn answers(port: net.Port, trace_count: Int) -> List<Text> {
+  var client = connect(port)
+  var lines = List.filled_by(trace_count, trace => client.ask("STATUS t{trace}\n"))
+  client.expect_reply("TASKS t0\n", "OK")
+  while lines.last() != "END" { lines.push(client.read_line()) }
+
+  lines
+}
+
+// Whatever the server has taken, it can put in a snapshot and load again. Only a snapshot takes a
+// dropped trace off the disk.
+fn save_a_full_server(port: net.Port, residue: Residue) {
+  folder = "saved-{residue.name}"
+  var count = 0, before = List<Text>()
+  with_server(port, folder, memory, () => {
+    var client = connect(port)
+    client.expect_reply("PUT short-lived 0\nEND\n", "OK")
+    if residue is :nothing {
+      count = fill(edit client, residue, waits_for_each: false)
+    } else {
+      worker = start_worker(port)
+      count = fill(edit client, residue, waits_for_each: true)
+      _ = take worker
+    }
+
+    if count < 20 {
+      panic("only {count} traces that leave {residue.name} were taken")
+    }
+
+    client.expect_reply("DROP short-lived\n", "OK")
+    before = answers(port, count)
+  })
+
+  for file in io.walk("./{folder}", _ => true) {
+    if io.read(file.path).contains("short-lived") { panic("{folder} got no last snapshot") }
+  }
+
+  with_server(port, folder, memory, () => {
+    if answers(port, count) != before { panic("a restart changed the answers in {folder}") }
+  })
+}
+
 fn main() {
   port = settings.port("PORT") else panic("PORT isn't set")
+  for residue in Residue.all { save_a_full_server(port, residue) }
+
   keep_a_large_backlog(port)
 }
