@@ -118,8 +118,9 @@ crash in the server, or its running out of memory.
 - Which `ERR` a refusal gets, except `no_trace` for a dropped trace's chunk. The limits on lines,
   chunks, connections and time, and the log.
 - That the rules hold across crashes, power failures and a bad disk, which are simulated.
+- That a snapshot brings back the state that was saved, even when memory is full.
 
 ## What's checked as it runs
 The server doesn't replay chunks itself. If you write your own worker, the server checks on every
 report that no time is negative and that only the chunk's tasks are touched, and trusts the rest.
-When it loads a snapshot, it checks each trace's serial number and its count of waiting events.
+When it loads a snapshot, it checks each trace's serial number.

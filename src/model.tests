@@ -1,6 +1,6 @@
 // Runs generated requests through the real server and a real worker, and compares every answer with
 // one replay of each whole trace. This covers the sessions and messages between the proved parts.
-import server/scenarios { close, host, kill, power_loss, start, wait, write_bytes }
+import server/scenarios { close, host, kill, power_loss, send_sigterm, start, wait, write_bytes }
 import ./events { Departure }
 import ./main
 import ./protocol
@@ -18,7 +18,7 @@ type Line =
   | exit(time: u8, pid: FewPids)
 
 type Lines = List<Line> where it.size <= 8
-type Step = put(Name, Lines) | drop(Name) | crash(has_lost_power: Bool)
+type Step = put(Name, Lines) | drop(Name) | crash(has_lost_power: Bool) | restart
 type Steps = List<Step> where it.size <= 10
 
 data ModelTrace { chunk_count: Int = 0, lines: List<Text> = [] }
@@ -109,6 +109,12 @@ fn run_steps(steps: [Step]) {
           // After a power failure the worker's connection is silent, and has to time out.
           wait(if has_lost_power { 2m + 5s } else { 5s })
         }
+        :restart => {
+          send_sigterm()  // This takes a snapshot, which the next start loads.
+          start([])
+          close("engineer")
+          wait(5s)
+        }
       }
 
       expect_all_answers(traces)
@@ -122,11 +128,11 @@ test "the server's answers are those of one replay of each whole trace" (steps: 
   run_steps(steps)
 }
 
-test "two traces that use the same pid keep their own waits across chunks and a crash" {
+test "two traces that use the same pid keep their own waits across chunks and a restart" {
   run_steps([
     :put(:boot, [:wakeup(10, 1), :wakeup(20, 2)]),
     :put(:idle, [:wakeup(90, 1)]),
-    :crash(each(true, false)),
+    each<Step>(:crash(true), :crash(false), :restart),
     :put(:boot, [:switch(100, none, :preempted, 1), :switch(110, 1, :dead, 2)]),
     :put(:idle, [:switch(100, none, :preempted, 1), :switch(110, 1, :dead, 2)]),
     :drop(:boot),

@@ -8,7 +8,8 @@ import ./queries { Question, View }
 import ./refusal { Refusal }
 import ./replay { Report }
 import ./trace {
-  Trace, Work, has_added, has_issued, has_recorded, is_blank, is_ready, is_true_report,
+  Heading, Part, Trace, Work, has_added, has_issued, has_recorded, is_blank, is_ready,
+  is_true_report,
 }
 
 const max_name_size = 64
@@ -21,13 +22,11 @@ pub data ChunkId { name: TraceName, serial: Size, number: Size }
 
 data Quota { traces: Size, waiting_events: Size }
 
-// All of this is kept in memory, and a snapshot writes it whole.
+// All of this is kept in memory.
 const quota = Quota { traces: 10_000, waiting_events: 10_000_000 }
 
 pub type State { traces: Map<TraceName, Trace> = Map(), next_serial: Size = 0 }
   claim every _, each in @traces { each.serial < @next_serial }
-
-pub State is Bytes
 
 pub type Command =
   | add_chunk(name: TraceName, number: Size, events: List<Event>)
@@ -199,6 +198,49 @@ fn State.check_can_add(self, name: TraceName, number: Size, event_count: Size, l
   for _, trace in @traces { waiting_events += trace.waiting_events }
 
   if waiting_events > limits.waiting_events { fail Refusal.full }
+}
+
+// ## Snapshots
+
+// A snapshot that's written whole needs several times the state's memory, so ours is made of rows.
+// A part belongs to the last trace before it.
+pub type SavedRow = next_serial(Size) | trace(TraceName, Heading) | part(Part)
+
+pub SavedRow is Bytes
+
+// The snapshot of a build from before there were rows.
+type WholeState { traces: Map<TraceName, Trace> = Map(), next_serial: Size = 0 }
+  claim every _, each in @traces { each.serial < @next_serial }
+
+WholeState is Bytes
+
+pub State is state_machine.InRows {
+  Row = SavedRow
+
+  fn each_row(self, save: fn(take SavedRow)) {
+    save(:next_serial(@next_serial))
+    for name, trace in @traces {
+      save(:trace(name, trace.heading()))
+      trace.each_part(part => save(:part(part)))
+    }
+  }
+
+  fn restore(edit self, row: SavedRow) {
+    match row {
+      :next_serial(next_serial) => self = State { next_serial }
+      :trace(name, heading) => {
+        if heading.serial >= @next_serial { panic("a saved trace's serial has been given out") }
+        @traces[name] = Trace.from_heading(heading)
+      }
+      :part(part) => @traces.value_at(@traces.size - 1).restore(part)
+    }
+  }
+
+  fn restore_whole(edit self, saved: [u8]) -> Bool {
+    WholeState { traces, next_serial } = bytes.try_decode<WholeState>(saved) else return false
+    self = State { traces, next_serial }
+    true
+  }
 }
 
 // ## Terms for the claims

@@ -1,3 +1,6 @@
+import codec
+import ./replay { Inconsistency, Response }
+
 const small = Quota { traces: 2, waiting_events: 5 }
 const wakeup = Event { time: 100, action: :wakeup(7) }
 
@@ -24,4 +27,75 @@ test "there's room for another trace once one is dropped" {
 
   _ = execute(edit state, :drop("boot"))
   state.check_can_add("third", 0, 4, small)
+}
+
+// ## Snapshots
+
+fn restored(state: State) -> State {
+  var loaded = new()
+  state.each_row(row => {
+    loaded.restore(bytes.try_decode<SavedRow>(bytes.encode(row)) else panic("an unreadable row"))
+  })
+
+  loaded
+}
+
+// Every field of a trace has something in it, in one of these two.
+fn state_with_results() -> State {
+  var state = state_with_three_events()
+  report = Report {
+    ending: Map.of_pairs([(7, :woken(100))]),
+    responses: [Response { pid: 7, woken_at: 1, running_at: 6 }],
+    inconsistencies: [Inconsistency { time: 9, pid: 7, cause: :unknown }],
+  }
+
+  _ = execute(edit state, :record(ChunkId { name: "boot", serial: 0, number: 0 }, report))
+  _ = execute(edit state, :issue(ChunkId { name: "idle", serial: 1, number: 0 }))
+  state
+}
+
+type Name = boot | idle
+type Step = put(Name, List<Event>) | issue(Name) | finish(Name) | drop(Name)
+
+fn take_step(edit state: State, step: Step) {
+  :put(name, _) | :issue(name) | :finish(name) | :drop(name) = step
+  trace = state.traces.get(name.name) else Trace.new(0)
+  chunk = ChunkId { name: name.name, serial: trace.serial, number: trace.done }
+  command: Command = match step {
+    :put(_, events) => :add_chunk(chunk.name, trace.chunk_count(), events)
+    :issue(_) => :issue(chunk)
+    :finish(_) => :record(chunk, replay.replay(trace.states, trace.waiting.first() else return))
+    :drop(_) => :drop(chunk.name)
+  }
+
+  _ = execute(edit state, command) catch :no_trace | :not_ready { return }
+}
+
+test "a snapshot's rows rebuild the state that was saved" (steps: List<Step>) {
+  var state = each(new(), state_with_results())
+  for step in steps { take_step(edit state, step) }
+
+  expect restored(state) == state
+}
+
+test "a long chunk and its inconsistencies are saved in small rows" {
+  size = each(999, 1_000, 1_001, 20_000)
+  events = List.filled_by(size, time => Event { time, action: :switch(none, :preempted, 7) })
+  var state = new()
+  for _ in 0..3 { take_step(edit state, :put(:boot, events)) }
+
+  take_step(edit state, :finish(:boot))
+  expect restored(state) == state
+  state.each_row(row => { expect bytes.encode(row).size < 32_000 })
+}
+
+test "a snapshot that an earlier build wrote whole is loaded" {
+  saved = codec.from_hex(
+    "8227da04fa6444626f6f7488b4162d3d60626c71a48982a68ccf72e8006207c19a311864"
+      + "6207821aad7ae205620301000001a1038e1a6294d8c6c0cc040709604469646c6588b416"
+      + "2d3d60626c71a48982a68ccf72e80160600101006061a102d8c69bea1864c1b5cc0702"
+  ) else panic("bad hex")
+  var state = new()
+  expect state.restore_whole(saved) and state == state_with_results()
+  expect not state.restore_whole(saved[..saved.size - 1])
 }

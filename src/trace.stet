@@ -2,9 +2,9 @@
 // methods are the only way to release a chunk or to count one.
 import bytes { Bytes }
 import ./events { Event, Pid, is_named }
-import ./histogram { Histograms }
+import ./histogram { Histogram, Histograms }
 import ./refusal { Refusal }
-import ./replay { Inconsistency, Report, TaskTable }
+import ./replay { Inconsistency, Report, TaskState, TaskTable }
 
 pub type Trace {
   pub readonly serial: Size,  // Tells this trace from a dropped one that had the same name.
@@ -18,7 +18,7 @@ pub type Trace {
   pub readonly inconsistencies: List<Inconsistency> = [],
 }
   // Progress never goes back, and the states and results change only when it moves on by a chunk.
-  claim every method {
+  claim every method except [restore] {
     @done == old @done + 1
       or (@done == old @done
         and identical(@states, old @states)
@@ -132,6 +132,62 @@ fn named_tasks(events: [Event]) -> Set<Pid> {
   }
 
   named
+}
+
+// ## Snapshots
+
+// A trace is saved as its heading, and then as many small parts.
+pub data Heading { serial: Size, done: Size, times_issued: Size }
+pub Heading is Bytes
+
+pub type Part =
+  | chunk(event_count: Size)
+  | events(List<Event>)  // More of the last chunk's.
+  | task(Pid, TaskState)
+  | histogram(Pid, Histogram)
+  | inconsistencies(List<Inconsistency>)
+
+pub Part is Bytes
+
+// A part is copied as it's written and again as it's read back, when memory may be nearly full.
+const max_items_per_part = 1_000
+
+pub fn Trace.heading(self) -> Heading {
+  Heading { serial: @serial, done: @done, times_issued: @times_issued }
+}
+
+pub fn Trace.each_part(self, save: fn(take Part)) {
+  for events in @waiting {
+    save(:chunk(events.size))
+    for batch in events.chunks(max_items_per_part) { save(:events(copy batch)) }
+  }
+
+  for pid, state in @states { save(:task(pid, state)) }
+  for pid, times in @histograms { save(:histogram(pid, times)) }
+  for batch in @inconsistencies.chunks(max_items_per_part) { save(:inconsistencies(copy batch)) }
+}
+
+pub fn Trace.from_heading(heading: Heading) -> Trace {
+  claim result.serial == heading.serial
+
+  Trace { serial: heading.serial, done: heading.done, times_issued: heading.times_issued }
+}
+
+pub fn Trace.restore(edit self, part: Part) {
+  match part {
+    :chunk(event_count) => {
+      var events = List<Event>()
+      events.reserve(event_count)
+      @waiting.push_back(events)
+    }
+    :events(events) => {
+      @waiting[@waiting.size - 1].extend(events)
+      @waiting_events += events.size
+    }
+    :task(pid, state) => @states[pid] = state
+    :histogram(pid, times) => @histograms[pid] = times
+    :inconsistencies(batch) => @inconsistencies.extend(batch)
+  }
 }
 
 // ## Terms for the claims, here and on the server's commands
