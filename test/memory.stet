@@ -122,9 +122,31 @@ fn save_a_full_server(port: net.Port, residue: Residue) {
   })
 }
 
+// These results take more memory than their events did, and more than the server has.
+fn outgrow_memory_with_results(port: net.Port) {
+  with_server(port, "results", memory, () => {
+    var client = connect(port)
+    events = List
+      .filled_by(4_000, index => {
+        "wakeup {time} {index + 1}\nswitch {time + 5} 0 sleeping {index + 1}\n"
+      })
+      .join("")
+
+    var count = 0
+    while client.ask("PUT t{count} 0\n{events}END\n") == "OK" { count += 1 }
+
+    worker = start_worker(port)
+    _ = tasks.sleep(5s)
+    var later = connect(port)
+    later.expect_reply("DROP t0\n", "OK")
+    _ = take worker
+  })
+}
+
 fn main() {
   port = settings.port("PORT") else panic("PORT isn't set")
   for residue in Residue.all { save_a_full_server(port, residue) }
 
   keep_a_large_backlog(port)
+  outgrow_memory_with_results(port)
 }
