@@ -35,9 +35,9 @@ type Residue = nothing | states | histograms | inconsistencies
 
 const memory: Setting = "64M"
 
-fn events_leaving(residue: Residue) -> Text {
+fn events_leaving(residue: Residue, task_count: Size = 4_000) -> Text {
   List
-    .filled_by(4_000, index => {
+    .filled_by(task_count, index => {
       pid = index + 1
       match residue {
         :nothing => "exit {time} {pid}\n"
@@ -51,15 +51,12 @@ fn events_leaving(residue: Residue) -> Text {
 }
 
 // Adds traces of one chunk each until memory is full, and returns how many were taken.
-fn fill(edit client: Client, residue: Residue, waits_for_each: Bool) -> Int {
-  events = events_leaving(residue)
+fn fill(edit client: Client, events: Str, waits_for_each: Bool) -> Int {
   var count = 0
   loop {
     reply = client.ask("PUT t{count} 0\n{events}END\n")
     if reply == "ERR unavailable" { return count }
-    if reply != "OK" {
-      panic("chunk {count} that leaves {residue.name} gave {reply}")
-    }
+    if reply != "OK" { panic("chunk {count} gave {reply}") }
 
     if waits_for_each { wait_until_counted(edit client, count) }
     count += 1
@@ -98,10 +95,10 @@ fn save_a_full_server(port: net.Port, residue: Residue) {
     var client = connect(port)
     client.expect_reply("PUT short-lived 0\nEND\n", "OK")
     if residue is :nothing {
-      count = fill(edit client, residue, waits_for_each: false)
+      count = fill(edit client, events_leaving(residue), waits_for_each: false)
     } else {
       worker = start_worker(port)
-      count = fill(edit client, residue, waits_for_each: true)
+      count = fill(edit client, events_leaving(residue), waits_for_each: true)
       _ = take worker
     }
 
@@ -119,6 +116,35 @@ fn save_a_full_server(port: net.Port, residue: Residue) {
 
   with_server(port, folder, memory, () => {
     if answers(port, count) != before { panic("a restart changed the answers in {folder}") }
+  })
+}
+
+// A full server still answers, and every chunk that it has taken gets counted. An engineer has to
+// drop finished traces to make room for more results, but never for chunks that leave nothing.
+fn finish_a_full_backlog(port: net.Port, residue: Residue, task_count: Size) {
+  with_server(port, "backlog-{residue.name}-{task_count}", memory, () => {
+    var client = connect(port)
+    count = fill(edit client, events_leaving(residue, task_count), waits_for_each: false)
+    if count < 3 {
+      panic("only {count} chunks that leave {residue.name} were taken")
+    }
+
+    workers = List.filled_by(4, _ => start_worker(port))
+    var unfinished = List.filled_by(count, trace => trace), finished = List<Int>()
+    for _ in 0..120 {
+      _ = tasks.sleep(500ms)
+      newly_finished = unfinished.filter(trace => is_counted(edit client, trace))
+      unfinished.retain(trace => not newly_finished.has(trace))
+      if unfinished.is_empty() { break }
+
+      finished.extend(newly_finished)
+      if newly_finished.is_empty() and residue is not :nothing {
+        while finished.pop() is some(trace) { client.expect_reply("DROP t{trace}\n", "OK") }
+      }
+    }
+
+    if not unfinished.is_empty() { panic("{unfinished.size} chunks were never counted") }
+    _ = take workers
   })
 }
 
@@ -145,8 +171,12 @@ fn outgrow_memory_with_results(port: net.Port) {
 
 fn main() {
   port = settings.port("PORT") else panic("PORT isn't set")
-  for residue in Residue.all { save_a_full_server(port, residue) }
+  for residue in Residue.all {
+    save_a_full_server(port, residue)
+    finish_a_full_backlog(port, residue, 4_000)
+  }
 
+  finish_a_full_backlog(port, :nothing, 100_000)
   keep_a_large_backlog(port)
   outgrow_memory_with_results(port)
 }
