@@ -71,6 +71,12 @@ A line may have 256 bytes, a chunk a million events, and a trace's name 64 lette
 dashes or underscores. A pid is at most 4,194,304. The server holds up to 10,000 traces and 10
 million waiting events, all in memory. Allow it 2 GB for those, and more for millions of tasks.
 
+Its memory limit is `STET_MEMORY`, as in `STET_MEMORY=2G`, or else the container's or the machine's.
+Results stay until their trace is dropped. A chunk that would take the data past about 60% of the
+limit gets `ERR unavailable`, and so does every report from 70%. `DROP` and queries still work, and
+the run goes on once there's room. A request that needs more memory than is left has its connection
+reset, as can happen when many of the largest come at once.
+
 ## What's proved
 About the replay (src/replay.stet and src/replay_rules.stet):
 - An event changes only the tasks that it names. A switch leaves one task running, and the other
@@ -107,7 +113,8 @@ About queries and leases (src/state.stet, src/queries.stet and src/dispatch.stet
   a worker's current lease puts its chunk back on offer.
 
 The proofs stop at those functions. Each is about a call that returns, so they don't rule out a
-crash in the server, or its running out of memory.
+crash in the server, or its running out of memory. A full disk or memory turns a chunk or a report
+away before it reaches them.
 
 ## What's only tested
 - The connections and the bundled worker: that they read and write the protocol faithfully, pass the
@@ -118,6 +125,7 @@ crash in the server, or its running out of memory.
 - Which `ERR` a refusal gets, except `no_trace` for a dropped trace's chunk. The limits on lines,
   chunks, connections and time, and the log.
 - That the rules hold across crashes, power failures and a bad disk, which are simulated.
+- That a server whose memory is full keeps answering, and finishes its chunks once there's room.
 - That a snapshot brings back the state that was saved, even when memory is full.
 
 ## What's checked as it runs

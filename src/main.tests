@@ -1,4 +1,5 @@
 // These tests run the real main on a simulated network, disk and clock.
+import runtime
 import server/scenarios {
   checkpoint, close, power_loss, send_sigterm, set_disk_fault, start, wait, write_bytes,
   write_bytes_until,
@@ -302,6 +303,25 @@ test "a worker that's offered a chunk as its trace is dropped gets another trace
     expect ask("DROP boot") == ""
     reply = write_bytes("ann", "TAKE\n", 20s)
     expect reply.bytes() == "CHUNK idle 0\nEND\n".bytes
+  })
+}
+
+test "a report that's refused for lack of memory is counted once there's room" {
+  with_server(() => {
+    put_boot_trace()
+    expect put("idle", 0, "") == "OK\n"
+    expect send("ann", "TAKE\n") == first_chunk
+
+    runtime.simulate_memory_shortage(true)
+    expect put("boot", 2, "") == "ERR unavailable\n"
+    expect send("ann", first_report) == "ERR unavailable\n"
+    expect ask("STATUS boot") == "OK done 0 of 2 inconsistencies 0\n"
+    expect ask("DROP idle") == "OK\n"
+
+    runtime.simulate_memory_shortage(false)
+    expect send("ann", "TAKE\n") == first_chunk
+    expect send("ann", first_report) == "OK\n"
+    expect ask("STATUS boot") == "OK done 1 of 2 inconsistencies 0\n"
   })
 }
 

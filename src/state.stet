@@ -56,8 +56,8 @@ pub fn precheck(state: State, command: Command) fails Refusal {
   }
 }
 
-// Only new chunks are refused when memory is short, because finishing a chunk frees its events.
-pub fn may_grow(command: Command) -> Bool { command is :add_chunk(_, _, _) }
+// These are refused when memory is full. A chunk's results can take more room than its events did.
+pub fn may_grow(command: Command) -> Bool { command is :add_chunk(_, _, _) | :record(_, _) }
 
 pub fn execute(edit state: State, command: Command) -> Answer fails Refusal {
   // A command leaves the other traces alone, and one that's refused changes nothing at all.

@@ -2,6 +2,8 @@
 import error
 import logging
 import net
+import runtime
+import server/config
 import server/listener
 import server/state_machine
 import ./blocks { Violation }
@@ -18,6 +20,9 @@ pub const options: listener.Options = listener.Options {
   files_per_connection: 0,
   memory_per_connection: 1 << 20,
 }
+
+// An event takes 32 bytes, and is copied twice on its way to the disk.
+const bytes_to_save_an_event = 3 * 32
 
 pub fn handle_connection(edit connection: listener.Connection) {
   loop {
@@ -69,6 +74,14 @@ fn receive_chunk(edit connection: listener.Connection, name: TraceName, number: 
     true
   })
 
+  if not has_memory_for_chunk(events.size) { fail error.new(507, "memory is too full for a chunk") }
   _ = state_machine.execute(Engine, :add_chunk(name, number, events))
   connection.send("OK\n")
+}
+
+// Chunks are refused a tenth of the memory limit sooner than reports are. Otherwise a backlog could
+// shut out the reports that would clear it.
+fn has_memory_for_chunk(event_count: Size) -> Bool {
+  limit = runtime.read(:memory_limit) else return true
+  config.has_memory_for_growth(limit / 10 + event_count * bytes_to_save_an_event)
 }
