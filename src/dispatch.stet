@@ -24,14 +24,23 @@ pub type Dispatcher {
   lease_count: Size = 0,
   workers: waiters.Waiters = waiters.Waiters.new(),
 }
+  // Nothing extends a lease, which would let a silent worker keep its chunk for good.
+  claim every method {
+    every chunk, holder in @held {
+      (old @held).get(chunk) == holder or holder.lease_id > old @lease_count
+    }
+  }
 
 pub fn Dispatcher.new(lease_time: Duration) -> Dispatcher { Dispatcher { lease_time } }
 
 // Takes a new list of all the chunks that are ready, and ends the leases that have expired.
 pub fn Dispatcher.refresh(edit self, ready: [ChunkId], now: MonotonicTime) {
-  // No chunk is stranded: it's on offer, or else its worker still has time.
+  // No chunk is stranded: it's on offer, or else its worker still has time on the same lease.
   claim every chunk in ready {
-    @free.has(chunk) or (@held.get(chunk) is some(holder) and now < holder.expires)
+    @free.has(chunk)
+      or (@held.get(chunk) is some(holder)
+        and (old @held).get(chunk) == holder
+        and now < holder.expires)
   }
 
   still_ready = Set.of(ready)
