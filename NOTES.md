@@ -8,6 +8,15 @@
   No wakeup is made up for it, and no response time is counted.
 - **Is a reused pid the same task?** An exit ends any wait, so no response time spans two tasks. But
   histograms are kept by pid, so two tasks that had the same one share a histogram.
+- **Should the server check a worker's numbers?** It doesn't, since the spec gives the replay to the
+  workers. So rules 4 and 5 hold only with a correct worker, such as the bundled one. Another can
+  invent a time or leave findings out. To rule that out, the server would replay each chunk itself.
+- **Who may connect?** The spec has no sign-in, so anyone who can reach the port can drop a trace or
+  act as a worker. The alternative is a token for engineers and one for workers.
+- **Should a chunk that's sent twice be compared with the first copy?** `ERR exists` goes by its
+  number alone, so it looks the same for a retry and for a second recording under the same name. If
+  that sender carries on, the two are spliced, and a wait can be measured from one into the other.
+  The alternative is to keep a hash of every chunk, and refuse a different one with its own error.
 
 ## Rules that must always hold
 1. No worker gets a chunk before the previous chunk's ending states are recorded, and it gets
@@ -29,13 +38,14 @@
 - Only the task that's switched to can be inconsistent. The one that leaves the CPU takes the state
   that the event gives it, and any wait that it had ends unmeasured.
 - An exit or a `dead` switch removes a task from the states, but its histogram stays.
-- `ERR exists` goes by a chunk's number alone. Its events aren't compared with the first copy's.
 - Workers are served in the order that they asked, and traces take turns. A chunk is issued again at
   once if its worker disconnects or its report is refused, and there's no limit on its attempts.
 - A worker may still report for ten minutes after its lease has expired. The first report is counted.
 - A report on a dropped trace is refused, even if a new trace has taken its name.
 - Every reissue is logged. So are a chunk's first 20 inconsistencies, and a count of the rest.
-  `INCONSISTENCIES` has them all, even those that a crash kept out of the log.
+  `INCONSISTENCIES` has them all, even those that a crash or a failing disk kept out of the log.
+- A dropped trace stays on disk until the next snapshot, which a clean shutdown also takes. `DROP` is
+  a write, so it's refused while the disk is full.
 - A connection is closed after ten silent minutes between requests, or one in the middle of a request.
 - The bundled worker never gives up. It reconnects after any failure, or two silent minutes from the
   server, and waits at most 5 s between attempts.

@@ -37,6 +37,9 @@ END
 A worker has 60 s for a chunk before it's issued again, which `serve --lease 5m` changes. There's no
 sign-in, so anyone who can connect can read, drop or report on any trace. Listen on a trusted network.
 
+Stop the server with SIGTERM before you upgrade it. After a kill or a crash, only the same build
+starts on its data.
+
 ## The protocol
 It's lines of text over TCP. A message with a body ends with the line `END`. Times are nanoseconds.
 
@@ -78,7 +81,7 @@ the run goes on once there's room. A request that needs more memory than is left
 reset, as can happen when many of the largest come at once.
 
 ## What's proved
-About the replay (src/replay.stet and src/replay_rules.stet):
+About the replay that the bundled worker runs (src/replay.stet and src/replay_rules.stet):
 - An event changes only the tasks that it names. A switch leaves one task running, and the other
   preempted, asleep or forgotten, as it says. An exit forgets its task. A wakeup starts a wait if
   its task was asleep or unknown, and otherwise changes nothing.
@@ -109,8 +112,8 @@ src/histogram.stet):
 About queries and leases (src/state.stet, src/queries.stet and src/dispatch.stet):
 - A query's numbers are those that its own trace has recorded.
 - The list of ready chunks has just those that can be released. Each time the dispatcher is given
-  that list, every chunk in it is put on offer, unless a worker's lease on it is still running. Ending
-  a worker's current lease puts its chunk back on offer.
+  that list, every chunk in it is put on offer, unless a worker's lease on it is still running. A
+  lease is never extended. Ending a worker's current lease puts its chunk back on offer.
 
 The proofs stop at those functions. Each is about a call that returns, so they don't rule out a
 crash in the server, or its running out of memory. A full disk or memory turns a chunk or a report
