@@ -203,7 +203,7 @@ fn State.check_can_add(self, name: TraceName, number: Size, event_count: Size, l
 // ## Snapshots
 
 // A snapshot that's written whole needs several times the state's memory, so ours is made of rows.
-// A part belongs to the last trace before it.
+// `next_serial` comes first, and a part belongs to the last trace before it.
 pub type SavedRow = next_serial(Size) | trace(TraceName, Heading) | part(Part)
 
 pub SavedRow is Bytes

@@ -29,7 +29,7 @@ pub type Trace {
   claim every method { @serial == old @serial }
   claim @waiting_events == @waiting.map(events => events.size).sum()
 
-pub Trace is Bytes
+pub Trace is Bytes  // To read a snapshot that an earlier build wrote whole.
 
 // What a worker needs in order to replay a chunk.
 pub data Work { starting: TaskTable, events: List<Event> }

@@ -28,8 +28,6 @@ fn keep_a_large_backlog(port: net.Port) {
   })
 }
 
-// ## Each thing that can fill the server
-
 // What a trace's events leave in memory once they've been replayed.
 type Residue = nothing | states | histograms | inconsistencies
 
@@ -158,9 +156,7 @@ fn outgrow_memory_with_results(port: net.Port) {
       })
       .join("")
 
-    var count = 0
-    while client.ask("PUT t{count} 0\n{events}END\n") == "OK" { count += 1 }
-
+    _ = fill(edit client, events, waits_for_each: false)
     worker = start_worker(port)
     _ = tasks.sleep(5s)
     var later = connect(port)
