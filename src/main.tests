@@ -535,3 +535,35 @@ test "a worker that keeps asking for a chunk can't hold up a shutdown" {
     expect receive("ann") == "NONE\n"
   })
 }
+
+// ## Chunks that are sent again
+
+// Sends text on a new connection, which is told that a chunk differs, and nothing more.
+fn expect_differs(text: Str) {
+  reply = write_bytes_until("second sender", text, 20s, _ => false)
+  expect reply.bytes().utf8_lossy() == "ERR differs\n"
+  expect reply.is_closed()
+  close("second sender")
+}
+
+test "a second recording under the same name is refused until the first is dropped" {
+  with_server(() => {
+    process = start_worker()
+    second_recording =
+      "PUT boot 0\nwakeup 9000 7\nEND\nPUT boot 1\nswitch 9005 0 preempted 7\nEND\n"
+    expect put("boot", 0, "wakeup 100 7\n") == "OK\n"
+    expect_differs(second_recording)
+    expect ask("STATUS boot") == "OK done 1 of 1 inconsistencies 0\n"
+    expect ask("TASKS boot") == "OK\nEND\n"
+
+    expect send("engineer", "PUT boot 0\r\nwakeup  0100 7\r\nEND\r\n") == "ERR exists\n"
+    expect put("boot", 1, "switch 150 0 preempted 7\n") == "OK\n"
+    expect ask("TASKS boot") == "OK\ntask 7 count 1 worst 50\nEND\n"
+
+    expect ask("DROP boot") == "OK\n"
+    expect send("engineer", second_recording) == "OK\nOK\n"
+    wait(1s)
+    expect ask("TASKS boot") == "OK\ntask 7 count 1 worst 5\nEND\n"
+    process.signal(:kill)
+  })
+}
