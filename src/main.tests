@@ -567,3 +567,73 @@ test "a second recording under the same name is refused until the first is dropp
     process.signal(:kill)
   })
 }
+
+type Stage = waiting | with_a_worker | counted
+type Interruption = nothing | kill | sigterm
+type Shortage = nothing | memory | disk
+
+test "a chunk is compared wherever its first copy is, after any restart, and with no room left" {
+  with_server(() => {
+    woken = "wakeup 1 2\n"
+    switched = "switch 4 3 sleeping 2\n"
+    expect put("pair", 0, woken + switched) == "OK\n"
+
+    stage = each(Stage.all)
+    if stage is not :waiting { expect send("ann", "TAKE\n").starts_with("CHUNK pair 0\n") }
+    if stage is :counted {
+      expect send("ann", "REPORT\ntask 2 running\ntask 3 sleeping\nresponse 2 1 4\nEND\n") == "OK\n"
+    }
+
+    interruption = each(Interruption.all)
+    if interruption is not :nothing {
+      if interruption is :kill { scenarios.kill() } else { send_sigterm() }
+      start([])
+      close("engineer")
+    }
+
+    shortage = each(Shortage.all)
+    if shortage is :memory { runtime.simulate_memory_shortage(true) }
+    if shortage is :disk { set_disk_fault(:full) }
+    if shortage is not :nothing {
+      expect write_bytes("engineer", "PUT pair 1\nEND\n", 30s).bytes() == "ERR unavailable\n"
+    }
+
+    before = ask("STATUS pair") + ask("TASKS pair")
+    others: List<Text> = [
+      switched + woken,
+      woken,
+      woken + switched + switched,
+      woken + "switch 4 3 dead 2\n",
+      "",
+    ]
+    for events in others {
+      expect_differs("PUT pair 0\n{events}END\nPUT pair 1\nEND\nDROP pair\n")
+    }
+
+    expect put("pair", 0, woken + switched) == "ERR exists\n"
+    expect ask("STATUS pair") + ask("TASKS pair") == before
+    set_disk_fault(:ok)
+  })
+}
+
+test "of the senders that race for a chunk's number, only those with the winner's events go on" {
+  with_server(() => {
+    recordings = [100, 100, 9000, 9000].map(time => {
+      "PUT boot 0\nwakeup {time} 7\nEND\nPUT boot 1\nswitch {time + 5} 0 preempted 7\nEND\n"
+    })
+
+    replies = simulate(only: [], () => tasks.map_index(4, i => {
+      write_bytes_until("sender-{i}", recordings[i], 5s, _ => false).bytes().utf8_lossy()
+    }))
+
+    winner = if replies[0] == "ERR differs\n" { 2 } else { 0 }
+    expect replies[2 - winner] == "ERR differs\n" and replies[3 - winner] == "ERR differs\n"
+    expect (replies[winner] + replies[winner + 1]).lines().sorted()
+      == ["ERR exists", "ERR exists", "OK", "OK"]
+
+    process = start_worker()
+    wait(1s)
+    expect ask("TASKS boot") == "OK\ntask 7 count 1 worst 5\nEND\n"
+    process.signal(:kill)
+  })
+}

@@ -18,10 +18,20 @@ type Line =
   | exit(time: u8, pid: FewPids)
 
 type Lines = List<Line> where it.size <= 8
-type Step = put(Name, Lines) | drop(Name) | crash(has_lost_power: Bool) | restart
+
+// How a chunk that's sent again is made from its first copy. Positions wrap around.
+type Change = nothing | insert(u8, Line) | replace(u8, Line) | remove(u8) | swap(u8, u8)
+
+type Step =
+  | put(Name, Lines)
+  | put_again(Name, number: u8, change: Change, is_respelled: Bool)
+  | drop(Name)
+  | crash(has_lost_power: Bool)
+  | restart
+
 type Steps = List<Step> where it.size <= 10
 
-data ModelTrace { chunk_count: Int = 0, lines: List<Text> = [] }
+data ModelTrace { chunks: List<List<Line>> = [] }
 
 fn text_of(line: Line) -> Text {
   match line {
@@ -31,6 +41,27 @@ fn text_of(line: Line) -> Text {
       "switch {time} {Int(from else 0)} {departure.name} {Int(to else 0)}\n"
     }
   }
+}
+
+// The same line, with more spaces, a zero before each number, and CR LF.
+fn respelled(line: Line) -> Text {
+  text = text_of(line)
+  words = text.words().map(word => if word.bytes[0].is_digit() { "0{word}" } else { copy word })
+  " {words.join("  ")} \r\n"
+}
+
+fn changed(first: [Line], change: Change) -> List<Line> {
+  var lines = copy first
+  size = lines.size
+  match change {
+    :insert(at, line) => lines.insert(at % (size + 1), line)
+    :replace(at, line) if size > 0 => lines[at % size] = line
+    :remove(at) if size > 0 => _ = lines.remove(at % size)
+    :swap(at, other) if size > 0 => lines.swap(at % size, other % size)
+    else => {}
+  }
+
+  lines
 }
 
 fn send(text: Str) -> Text { write_bytes("engineer", text, 1s).bytes().utf8_lossy() }
@@ -59,9 +90,12 @@ fn expected_buckets(times: [Int]) -> Text {
 }
 
 fn expect_answers(name: Str, model: ModelTrace) {
-  events = model.lines.map(line => protocol.parse_event(line) else panic("a bad event"))
+  events = model.chunks.flat_map(lines => {
+    lines.map(line => protocol.parse_event(text_of(line)) else panic("a bad event"))
+  })
+
   whole = replay.replay(Map(), events)
-  progress = "done {model.chunk_count} of {model.chunk_count}"
+  progress = "done {model.chunks.size} of {model.chunks.size}"
   expect send("STATUS {name}\n") == "OK {progress} inconsistencies {whole.inconsistencies.size}\n"
   expect send("TASKS {name}\n") == "OK\n{expected_tasks(whole)}END\n"
   for pid in 1..=2 {
@@ -82,6 +116,19 @@ fn expect_all_answers(traces: Map<Name, ModelTrace>) {
   }
 }
 
+// Only the same events are a retry. Behind any others, even the next chunk isn't added.
+fn put_again(name: Str, model: ModelTrace, number: Int, change: Change, is_respelled: Bool) {
+  lines = changed(model.chunks[number], change)
+  body = lines.map(line => if is_respelled { respelled(line) } else { text_of(line) }).join("")
+  request = "PUT {name} {number}\n{body}END\n"
+  if lines == model.chunks[number] {
+    expect send(request) == "ERR exists\n"
+  } else {
+    expect send("{request}PUT {name} {model.chunks.size}\nEND\n") == "ERR differs\n"
+    close("engineer")
+  }
+}
+
 fn run_steps(steps: [Step]) {
   settings: [Str] = ["serve", "--listen", "0.0.0.0:8090", "--data", "data"]
   scenarios.run(main.main, settings: settings, () => {
@@ -92,10 +139,12 @@ fn run_steps(steps: [Step]) {
       match step {
         :put(name, lines) => {
           edit model = traces.get_or_insert(name, ModelTrace {})
-          texts = lines.map(text_of)
-          expect send("PUT {name.name} {model.chunk_count}\n{texts.join("")}END\n") == "OK\n"
-          model.chunk_count += 1
-          model.lines.extend(texts)
+          body = lines.map(text_of).join("")
+          expect send("PUT {name.name} {model.chunks.size}\n{body}END\n") == "OK\n"
+          model.chunks.push(lines)
+        }
+        :put_again(name, number, change, is_respelled) => if traces.get(name) is some(model) {
+          put_again(name.name, model, number % model.chunks.size, change, is_respelled)
         }
         :drop(name) => {
           expected = if traces.swap_remove(name) is none { "ERR no_trace\n" } else { "OK\n" }
@@ -126,6 +175,24 @@ fn run_steps(steps: [Step]) {
 
 test "the server's answers are those of one replay of each whole trace" (steps: Steps) {
   run_steps(steps)
+}
+
+test "a chunk is a retry exactly when its events are the same" (
+  first: Lines,
+  second: Lines,
+  number: u8,
+  change: Change,
+  is_respelled: Bool,
+) {
+  again: Step = :put_again(:boot, number, change, is_respelled)
+  run_steps([:put(:boot, first), :put(:boot, second), again, :restart, again])
+}
+
+test "a retry may write an idle CPU with a leading zero" {
+  run_steps([
+    :put(:boot, [:switch(5, none, :preempted, none)]),
+    :put_again(:boot, 0, :nothing, true),
+  ])
 }
 
 test "two traces that use the same pid keep their own waits across chunks and a restart" {

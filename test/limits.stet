@@ -23,6 +23,7 @@ fn fill_with_events(port: net.Port) {
   client.expect_reply("PUT big 9\n{million}END\n", "OK")
   client.expect_reply("PUT other 0\nexit 0 1\nEND\n", "ERR full")
   client.expect_reply("STATUS other\n", "ERR no_trace")
+  client.expect_reply("PUT big 9\n{million}END\n", "ERR exists")
 
   client.expect_reply("DROP big\n", "OK")
   client.expect_reply("PUT other 0\nexit 0 1\nEND\n", "OK")

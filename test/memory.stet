@@ -165,6 +165,23 @@ fn outgrow_memory_with_results(port: net.Port) {
   })
 }
 
+// A sender can learn whether its chunk was saved, even one that there's no room to read in again.
+fn compare_on_a_full_server(port: net.Port) {
+  with_server(port, "compared", "128M", () => {
+    var client = connect(port)
+    client.expect_reply("PUT big 0\n{events_leaving(:nothing, 700_000)}END\n", "OK")
+    _ = fill(edit client, events_leaving(:nothing, 8_000), waits_for_each: false)
+    for (name, size) in [("t0", 8_000), ("big", 700_000)] {
+      var sender = connect(port)
+      events = events_leaving(:nothing, size)
+      sender.expect_reply("PUT {name} 1\n{events}END\n", "ERR unavailable")
+      sender.expect_reply("PUT {name} 0\n{events}END\n", "ERR exists")
+      sender.expect_reply("PUT {name} 0\n{events_leaving(:nothing, size - 1)}END\n", "ERR differs")
+      sender.expect_closed()
+    }
+  })
+}
+
 fn main() {
   port = settings.port("PORT") else panic("PORT isn't set")
   for residue in Residue.all {
@@ -175,4 +192,5 @@ fn main() {
   finish_a_full_backlog(port, :nothing, 100_000)
   keep_a_large_backlog(port)
   outgrow_memory_with_results(port)
+  compare_on_a_full_server(port)
 }

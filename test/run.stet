@@ -81,5 +81,13 @@ fn main() {
   for pid in reverse 1..task_count { expected.push("task {pid} count {turns} worst {pid}") }
 
   expect_reply(port, "TASKS big\n", expected + ["END"])
+
+  // The chunk's last event is a wakeup. The sender of the other copy reads only when it has sent
+  // all its chunks.
+  first_copy = put_message(0, events_per_chunk)
+  other_copy = first_copy.replace("wakeup 4999990000 1000\nEND", "wakeup 4999990001 1000\nEND")
+  expect_reply(port, first_copy, ["ERR exists"])
+  expect_reply(port, other_copy + put_message(chunk_count, events_per_chunk), ["ERR differs"])
+  expect_reply(port, "STATUS big\n", [finished])
   if exec.stop(server, :term, 30s) is not :exited(0) { panic("the server didn't stop cleanly") }
 }
