@@ -43,9 +43,9 @@ pub fn parse_event(line: Str) -> Event? {
     ["switch", time, from, departure, to] => Event {
       time: try parse_nanos(time),
       action: :switch(
-        if from == "0" { none } else { try parse_pid(from) },
+        if parse_size(from) == 0 { none } else { try parse_pid(from) },
         try Departure.from_name(departure),
-        if to == "0" { none } else { try parse_pid(to) },
+        if parse_size(to) == 0 { none } else { try parse_pid(to) },
       ),
     }
     else => none

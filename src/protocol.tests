@@ -7,6 +7,14 @@ expect parse_event("switch 5 7 sleeping 0")
 expect parse_event(" switch  9223372036854775807\t0 preempted 7")
   == Event { time: Int.max_value(), action: :switch(none, :preempted, 7) }
 
+test "leading zeros don't count, however many there are" {
+  zeros = "0".repeat(each(1, 60))
+  expect parse_event("switch {zeros}5 {zeros}0 dead {zeros}7")
+    == Event { time: 5, action: :switch(none, :dead, 7) }
+  expect parse_event("switch {zeros}0 {zeros}7 dead {zeros}0")
+    == Event { time: 0, action: :switch(7, :dead, none) }
+}
+
 test "a line that isn't an event is refused" {
   line = each(
     "",
