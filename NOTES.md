@@ -13,10 +13,11 @@
   invent a time or leave findings out. To rule that out, the server would replay each chunk itself.
 - **Who may connect?** The spec has no sign-in, so anyone who can reach the port can drop a trace or
   act as a worker. The alternative is a token for engineers and one for workers.
-- **Should a chunk that's sent twice be compared with the first copy?** `ERR exists` goes by its
-  number alone, so it looks the same for a retry and for a second recording under the same name. If
-  that sender carries on, the two are spliced, and a wait can be measured from one into the other.
-  The alternative is to keep a hash of every chunk, and refuse a different one with its own error.
+- **Should a `PUT` that couldn't be compared close the connection?** While the disk is failing, and
+  not just full, the server may be unable to look at the first copy. That `PUT` gets
+  `ERR unavailable` and the connection stays open. If the disk then recovers, the next chunk on that
+  connection can be added, though it's another recording's. Closing would prevent that, but would
+  change what `ERR unavailable` does.
 
 ## Rules that must always hold
 1. No worker gets a chunk before the previous chunk's ending states are recorded, and it gets
@@ -28,6 +29,9 @@
    negative.
 6. If a worker vanishes, its chunk is issued again.
 7. A chunk or a report that the server has confirmed is still there after a crash.
+8. A chunk that's sent again is called a retry only if its events are those that were added, and a
+   true retry is never told that it differs. README.md has the one exception, for an earlier build's
+   data.
 
 ## Other rules
 - A task that's woken twice before it runs is measured from the first wakeup.

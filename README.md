@@ -62,13 +62,23 @@ It's lines of text over TCP. A message with a body ends with the line `END`. Tim
 
 | `ERR …` | Meaning |
 |-|-|
-| `exists`, `gap` | That chunk has already been added, or the one before it hasn't |
+| `exists` | That chunk has already been added, with the same events |
+| `differs` | That chunk has already been added, with other events. The connection is then closed, and no request behind it is carried out |
+| `gap` | The chunk before it hasn't been added |
 | `full` | There are too many traces, or too many events are waiting for workers |
 | `no_trace` | There's no such trace, or it has been dropped |
 | `counted` | Another worker reported on this chunk first |
 | `misfit` | The report changes or has a finding for a task that the chunk doesn't name |
 | `unavailable` | The disk or memory is full or failing. A write may or may not have been saved, and it's safe to send a `PUT` again |
 | `malformed`, `too_large`, `busy` | A bad line, one of the sizes below, or too many connections. The connection is then closed |
+
+A chunk that's sent again changes nothing, and is compared with its first copy, even while there's no
+room for new chunks. The events and their order count, and spaces, leading zeros and line endings
+don't. A counted chunk is compared by its SHA-256 fingerprint, whose 32 bytes stay until `DROP`. To
+reuse a trace's name, drop it first. The comparison has two limits:
+- A chunk that was counted by a build from before fingerprints can't be compared, and gets
+  `ERR exists` whatever its events.
+- The server can't tell when a sender starts at the next free number with another recording's events.
 
 A line may have 256 bytes, a chunk a million events, and a trace's name 64 letters, digits, dots,
 dashes or underscores. A pid is at most 4,194,304. The server holds up to 10,000 traces and 10

@@ -1,6 +1,7 @@
 // Why a request was refused. The client is sent the case's name.
 pub type Refusal =
-  | exists     // The trace already has a chunk with that number.
+  | exists     // The chunk has already been added.
+  | differs    // The trace already has a chunk with that number, and it had other events.
   | gap        // The chunk before this one hasn't been added.
   | full       // The server has no room for another trace, or for more waiting events.
   | no_trace   // There's no such trace.

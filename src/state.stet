@@ -4,6 +4,7 @@
 import bytes { Bytes }
 import server/state_machine
 import ./events { Event }
+import ./fingerprint { Fingerprint }
 import ./queries { Question, View }
 import ./refusal { Refusal }
 import ./replay { Report }
@@ -37,8 +38,13 @@ pub type Command =
 pub Command is Bytes
 
 pub type Answer = done | issued(work: Work, attempt: Size)
-pub type Query = ready_chunks | about(TraceName, Question)
-pub type Found = ready_chunks(List<ChunkId>) | view(View) | no_trace
+
+pub type Query =
+  | ready_chunks
+  | about(TraceName, Question)
+  | compare(name: TraceName, number: Size, sent: Fingerprint)
+
+pub type Found = ready_chunks(List<ChunkId>) | view(View) | no_trace | compared(Refusal) | not_added
 
 pub shared port Engine = state_machine.Machine<State, Command, Query, Answer, Refusal, Found>
 
@@ -52,7 +58,7 @@ pub fn precheck(state: State, command: Command) fails Refusal {
       and not can_add(state, name, number, events.size))
 
   if command is :add_chunk(name, number, events) {
-    state.check_can_add(name, number, events.size, quota)
+    state.check_can_add(name, number, events, quota)
   }
 }
 
@@ -118,7 +124,7 @@ pub fn execute(edit state: State, command: Command) -> Answer fails Refusal {
 
   match command {
     :add_chunk(name, number, events) => {
-      state.check_can_add(name, number, events.size, quota)
+      state.check_can_add(name, number, events, quota)
       if not state.traces.has(name) {
         state.traces[name] = Trace.new(state.next_serial)
         state.next_serial += 1
@@ -176,6 +182,10 @@ pub fn look_up(state: State, query: Query) -> Found {
       trace = state.traces.get(name) else return :no_trace
       :view(queries.answer(trace, question))
     }
+    :compare(name, number, sent) => {
+      trace = state.traces.get(name) else return :not_added
+      if number < trace.chunk_count() { :compared(trace.compare(number, sent)) } else { :not_added }
+    }
   }
 }
 
@@ -184,17 +194,17 @@ fn State.trace_of(self, chunk: ChunkId) -> edit Trace? {
   @traces.get(chunk.name)
 }
 
-fn State.check_can_add(self, name: TraceName, number: Size, event_count: Size, limits: Quota) {
-  claim if limits == quota { succeeds == can_add(self, name, number, event_count) }
+fn State.check_can_add(self, name: TraceName, number: Size, events: [Event], limits: Quota) {
+  claim if limits == quota { succeeds == can_add(self, name, number, events.size) }
 
   if @traces.get(name) is some(trace) {
-    trace.check_is_next(number)
+    trace.check_is_next(number, events)
   } else {
     if number != 0 { fail Refusal.gap }
     if @traces.size >= limits.traces { fail Refusal.full }
   }
 
-  var waiting_events: Int = event_count
+  var waiting_events: Int = events.size
   for _, trace in @traces { waiting_events += trace.waiting_events }
 
   if waiting_events > limits.waiting_events { fail Refusal.full }

@@ -13,20 +13,20 @@ fn state_with_three_events() -> State {
 
 test "there's room for more events once a chunk is counted" {
   var state = state_with_three_events()
-  state.check_can_add("idle", 1, 2, small)
-  expect state.check_can_add("idle", 1, 3, small) fails :full
+  state.check_can_add("idle", 1, List.filled(2, wakeup), small)
+  expect state.check_can_add("idle", 1, List.filled(3, wakeup), small) fails :full
 
   _ = execute(edit state, :record(ChunkId { name: "boot", serial: 0, number: 0 }, Report {}))
-  state.check_can_add("idle", 1, 4, small)
-  expect state.check_can_add("idle", 1, 5, small) fails :full
+  state.check_can_add("idle", 1, List.filled(4, wakeup), small)
+  expect state.check_can_add("idle", 1, List.filled(5, wakeup), small) fails :full
 }
 
 test "there's room for another trace once one is dropped" {
   var state = state_with_three_events()
-  expect state.check_can_add("third", 0, 0, small) fails :full
+  expect state.check_can_add("third", 0, List.filled(0, wakeup), small) fails :full
 
   _ = execute(edit state, :drop("boot"))
-  state.check_can_add("third", 0, 4, small)
+  state.check_can_add("third", 0, List.filled(4, wakeup), small)
 }
 
 // ## Snapshots
@@ -89,6 +89,13 @@ test "a long chunk and its inconsistencies are saved in small rows" {
   state.each_row(row => { expect bytes.encode(row).size < 32_000 })
 }
 
+// `state_with_results`, as it was saved before there were fingerprints.
+fn state_of_an_earlier_build() -> State {
+  var state = new()
+  state_with_results().each_row(row => if row is not :part(:fingerprint(_)) { state.restore(row) })
+  state
+}
+
 test "a snapshot that an earlier build wrote whole is loaded" {
   saved = codec.from_hex(
     "8227da04fa6444626f6f7488b4162d3d60626c71a48982a68ccf72e8006207c19a311864"
@@ -96,6 +103,33 @@ test "a snapshot that an earlier build wrote whole is loaded" {
       + "2d3d60626c71a48982a68ccf72e80160600101006061a102d8c69bea1864c1b5cc0702"
   ) else panic("bad hex")
   var state = new()
-  expect state.restore_whole(saved) and state == state_with_results()
+  expect state.restore_whole(saved) and state == state_of_an_earlier_build()
   expect not state.restore_whole(saved[..saved.size - 1])
+}
+
+test "an earlier build's rows are loaded, and all but the chunks that it counted are compared" {
+  rows = """
+    c104fa02 c293f444626f6f7483b416a48982a6000001 c16c4ac2247c07c19a311864
+    c16c4ac21c7707821aad7ae205620301 c16c4ac18ccfa1038e1a6294d8c6c0cc040709
+    c293f44469646c6583b416a48982a6010100 c16c4ac17dbd01 c16c4ac15cf1a102d8c69bea1864c1b5cc07
+    """
+  var state = new()
+  for row in rows.words() {
+    saved = codec.from_hex(row) else panic("bad hex")
+    state.restore(bytes.try_decode<SavedRow>(saved) else panic("an unreadable row"))
+  }
+
+  expect state == state_of_an_earlier_build()
+
+  take_step(edit state, :put(:boot, [wakeup]))
+  if each(false, true) {
+    for name in Name.all { take_step(edit state, :finish(name)) }
+  }
+
+  state = restored(state)
+  expect execute(edit state, :add_chunk("boot", 0, [])) fails :exists
+  for (name, number) in [(Name.boot, 1), (Name.idle, 0)] {
+    expect execute(edit state, :add_chunk(name.name, number, [wakeup])) fails :exists
+    expect execute(edit state, :add_chunk(name.name, number, [])) fails :differs
+  }
 }

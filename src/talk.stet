@@ -8,6 +8,7 @@ import server/listener
 import server/state_machine
 import ./blocks { Violation }
 import ./events { Event }
+import ./fingerprint { Hasher }
 import ./handout
 import ./protocol
 import ./refusal { Refusal }
@@ -23,12 +24,15 @@ pub const options: listener.Options = listener.Options {
 
 // An event takes 32 bytes, and is copied twice on its way to the disk.
 const bytes_to_save_an_event = 3 * 32
+const events_per_memory_check = 1_024
 
 pub fn handle_connection(edit connection: listener.Connection) {
   loop {
     connection.mark_idle()  // A shutdown doesn't wait for a connection that is between requests.
     serve_request(edit connection) catch e {
       match e {
+        // The chunks behind this one are another recording's too.
+        Refusal(:differs) => return connection.send("ERR differs\n")
         Refusal(reason) => connection.send("ERR {reason.name}\n")
         Violation(reason) => return connection.send("ERR {reason.name}\n")
         listener.EndReason(reason) => fail reason
@@ -68,15 +72,41 @@ fn serve_request(edit connection: listener.Connection) {
 }
 
 fn receive_chunk(edit connection: listener.Connection, name: TraceName, number: Size) {
-  var events = List<Event>()
+  // The events are let go if there's no room for them, so that any chunk can still be compared.
+  var kept: List<Event>? = List<Event>(), hasher = Hasher.new()
   blocks.read_body(edit connection, protocol.max_chunk_events, line => {
-    events.push(protocol.parse_event(line) else return false)
+    event = protocol.parse_event(line) else return false
+    hasher.add(event)
+    if edit kept is some(events) {
+      events.push(event)
+      if events.size % events_per_memory_check == 0 and not has_memory_for_chunk(events.size) {
+        kept = none
+      }
+    }
+
     true
   })
 
-  if not has_memory_for_chunk(events.size) { fail error.new(507, "memory is too full for a chunk") }
-  _ = state_machine.execute(Engine, :add_chunk(name, number, events))
+  // A 507 means that the disk or memory had no room, and that the engine never saw the chunk.
+  add_chunk(name, number, kept) catch error.Error(failure) {
+    if failure.status == 507
+        and state_machine.look_up(Engine, :compare(name, number, hasher.fingerprint()))
+          is :compared(refusal) {
+      fail refusal
+    }
+
+    fail failure
+  }
+
   connection.send("OK\n")
+}
+
+fn add_chunk(name: TraceName, number: Size, take kept: List<Event>?) {
+  match take kept {
+    some(events) if has_memory_for_chunk(events.size) =>
+      _ = state_machine.execute(Engine, :add_chunk(name, number, events))
+    else => fail error.new(507, "memory is too full for a chunk")
+  }
 }
 
 // Chunks are refused a tenth of the memory limit sooner than reports are. Otherwise a backlog could

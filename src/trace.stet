@@ -2,6 +2,7 @@
 // methods are the only way to release a chunk or to count one.
 import bytes { Bytes }
 import ./events { Event, Pid, is_named }
+import ./fingerprint { Fingerprint }
 import ./histogram { Histogram, Histograms }
 import ./refusal { Refusal }
 import ./replay { Inconsistency, Report, TaskState, TaskTable }
@@ -16,6 +17,9 @@ pub type Trace {
   pub readonly states: TaskTable = Map(),  // As the last chunk that was counted left them.
   pub readonly histograms: Histograms = Map(),
   pub readonly inconsistencies: List<Inconsistency> = [],
+  // Of the counted chunks, up to the latest. A build from before there were any may have counted
+  // the first few, which have none.
+  pub readonly fingerprints: List<Fingerprint> = [],
 }
   // Progress never goes back, and the states and results change only when it moves on by a chunk.
   claim every method except [restore] {
@@ -43,9 +47,22 @@ pub fn Trace.new(serial: Size) -> Trace {
 // How many chunks have been added, which is also the number that the next one must have.
 pub fn Trace.chunk_count(self) -> Int { @done + @waiting.size }
 
-pub fn Trace.check_is_next(self, number: Size) {
-  if number < @chunk_count() { fail Refusal.exists }
+pub fn Trace.check_is_next(self, number: Size, events: [Event]) {
+  if number < @chunk_count() { fail @compare(number, fingerprint.of(events)) }
   if number > @chunk_count() { fail Refusal.gap }
+}
+
+// What to tell the sender of a chunk that has already been added.
+pub fn Trace.compare(self, number: Size, sent: Fingerprint) -> Refusal {
+  require number < @chunk_count()
+
+  first = if number >= @done {
+    fingerprint.of(@waiting[number - @done])
+  } else {
+    @fingerprints.get(@fingerprints.size - (@done - number)) else return :exists
+  }
+
+  if first == sent { :exists } else { :differs }
 }
 
 pub fn Trace.add_chunk(edit self, number: Size, events: [Event]) {
@@ -53,7 +70,7 @@ pub fn Trace.add_chunk(edit self, number: Size, events: [Event]) {
   claim if fails { identical(self, old self) }
   claim if succeeds { has_added(old self, self, events) }
 
-  @check_is_next(number)
+  @check_is_next(number, events)
   @waiting.push_back(copy events)
   @waiting_events += events.size
 }
@@ -91,6 +108,7 @@ pub fn Trace.record(edit self, number: Size, report: Report) {
   histogram.merge(edit @histograms, report.responses)
   @inconsistencies.extend(report.inconsistencies)
   @states = report.ending
+  @fingerprints.push(fingerprint.of(@waiting[0]))
   @waiting_events -= @waiting[0].size
   @waiting.pop_front()
   @done += 1
@@ -146,6 +164,7 @@ pub type Part =
   | task(Pid, TaskState)
   | histogram(Pid, Histogram)
   | inconsistencies(List<Inconsistency>)
+  | fingerprint(Fingerprint)
 
 pub Part is Bytes
 
@@ -165,6 +184,7 @@ pub fn Trace.each_part(self, save: fn(take Part)) {
   for pid, state in @states { save(:task(pid, state)) }
   for pid, times in @histograms { save(:histogram(pid, times)) }
   for batch in @inconsistencies.chunks(max_items_per_part) { save(:inconsistencies(copy batch)) }
+  for counted in @fingerprints { save(:fingerprint(counted)) }
 }
 
 pub fn Trace.from_heading(heading: Heading) -> Trace {
@@ -187,6 +207,7 @@ pub fn Trace.restore(edit self, part: Part) {
     :task(pid, state) => @states[pid] = state
     :histogram(pid, times) => @histograms[pid] = times
     :inconsistencies(batch) => @inconsistencies.extend(batch)
+    :fingerprint(counted) => @fingerprints.push(counted)
   }
 }
 

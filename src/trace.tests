@@ -40,7 +40,8 @@ test "a trace that has caught up goes on when its next chunk is added" {
 
   expect trace.ready_chunk() is none
   expect trace.issue(2) fails :not_ready
-  expect trace.add_chunk(1, []) fails :exists
+  expect trace.add_chunk(1, [switch_in]) fails :exists
+  expect trace.add_chunk(1, []) fails :differs
   trace.add_chunk(2, [])
   expect trace.issue(2).starting == Map.of_pairs([(7, :running)])
 }

@@ -169,9 +169,9 @@ fn outgrow_memory_with_results(port: net.Port) {
 fn compare_on_a_full_server(port: net.Port) {
   with_server(port, "compared", "128M", () => {
     var client = connect(port)
-    client.expect_reply("PUT big 0\n{events_leaving(:nothing, 700_000)}END\n", "OK")
+    client.expect_reply("PUT big 0\n{events_leaving(:nothing, 400_000)}END\n", "OK")
     _ = fill(edit client, events_leaving(:nothing, 8_000), waits_for_each: false)
-    for (name, size) in [("t0", 8_000), ("big", 700_000)] {
+    for (name, size) in [("t0", 8_000), ("big", 400_000)] {
       var sender = connect(port)
       events = events_leaving(:nothing, size)
       sender.expect_reply("PUT {name} 1\n{events}END\n", "ERR unavailable")
