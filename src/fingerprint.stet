@@ -5,9 +5,18 @@ import ./events { Event }
 pub type Fingerprint = [u8; 32]
 
 pub fn of(events: [Event]) -> Fingerprint {
-  var hasher = Hasher.new()
-  for event in events { hasher.add(event) }
+  claim result == digest_of(events)
 
+  var hasher = Hasher.new()
+  for index, event in events {
+    invariant hasher.hash.has_input(hashed_bytes(events[..index]))
+
+    spec before = hasher.hash
+    hasher.add(event)
+    proof hasher.hash.add_appends_input(before, hashed_bytes(events[..index]), encoded(event))
+  }
+
+  proof hasher.hash.digest_matches_spec(hashed_bytes(events))
   hasher.fingerprint()
 }
 
@@ -33,4 +42,34 @@ fn encoded(event: Event) -> [u8; 17] {
   out.store_be32(9, u32(first))
   out.store_be32(13, u32(second))
   out
+}
+
+// ## Terms for the claims
+
+pub spec fn digest_of(events: [Event]) -> [u8] {
+  opaque
+  sha256.sha256_of(hashed_bytes(events))
+}
+
+spec fn hashed_bytes(events: [Event]) -> [u8] {
+  claim result.size == 17 * events.size
+
+  last = events.last() else return []
+  hashed_bytes(events[..events.size - 1]) + encoded(last)
+}
+
+// So two chunks can only match through a collision in SHA-256 itself.
+pub proof fn only_the_same_events_are_hashed_alike(one: [Event], other: [Event]) {
+  require hashed_bytes(one) == hashed_bytes(other)
+  claim one == other
+
+  if one.size > 0 {
+    last = one.size - 1
+    prove hashed_bytes(one[..last]) == hashed_bytes(one)[..17 * last]
+    prove hashed_bytes(other[..last]) == hashed_bytes(other)[..17 * last]
+    only_the_same_events_are_hashed_alike(one[..last], other[..last])
+    prove encoded(one[last]) == hashed_bytes(one)[17 * last..]
+    prove encoded(other[last]) == hashed_bytes(other)[17 * last..]
+    prove one[last] == other[last]
+  }
 }

@@ -4,13 +4,13 @@
 import bytes { Bytes }
 import server/state_machine
 import ./events { Event }
-import ./fingerprint { Fingerprint }
+import ./fingerprint { Fingerprint, digest_of }
 import ./queries { Question, View }
 import ./refusal { Refusal }
 import ./replay { Report }
 import ./trace {
   Heading, Part, Trace, Work, has_added, has_issued, has_recorded, is_blank, is_ready,
-  is_true_report,
+  is_true_report, is_verdict,
 }
 
 const max_name_size = 64
@@ -57,6 +57,15 @@ pub fn precheck(state: State, command: Command) fails Refusal {
     == (command is :add_chunk(name, number, events)
       and not can_add(state, name, number, events.size))
 
+  // A chunk is compared exactly when its number has been used.
+  claim if command is :add_chunk(name, number, events) {
+    if is_added(state, name, number) {
+      fails Refusal(refusal) and is_verdict(refusal, state.traces[name], number, digest_of(events))
+    } else {
+      not (fails Refusal.exists or fails Refusal.differs)
+    }
+  }
+
   if command is :add_chunk(name, number, events) {
     state.check_can_add(name, number, events, quota)
   }
@@ -77,6 +86,15 @@ pub fn execute(edit state: State, command: Command) -> Answer fails Refusal {
   claim if command is :add_chunk(name, number, events) {
     succeeds == can_add(old state, name, number, events.size)
       and if succeeds { has_taken_chunk(old state, state, name, events) }
+  }
+
+  claim if command is :add_chunk(name, number, events) {
+    if is_added(old state, name, number) {
+      fails Refusal(refusal)
+        and is_verdict(refusal, (old state).traces[name], number, digest_of(events))
+    } else {
+      not (fails Refusal.exists or fails Refusal.differs)
+    }
   }
 
   claim if command is :issue(chunk) {
@@ -169,6 +187,15 @@ pub fn look_up(state: State, query: Query) -> Found {
     match state.traces.get(name) {
       some(found) => result is :view(view) and queries.is_answer(view, found, question)
       none => result is :no_trace
+    }
+  }
+
+  // A chunk that there's no room for is compared just as a command would compare it.
+  claim if query is :compare(name, number, sent) {
+    if is_added(state, name, number) {
+      result is :compared(refusal) and is_verdict(refusal, state.traces[name], number, sent)
+    } else {
+      result is :not_added
     }
   }
 
@@ -270,6 +297,10 @@ spec fn trace_for(state: State, chunk: ChunkId) -> Trace? {
 
 spec fn is_dropped(state: State, chunk: ChunkId) -> Bool {
   chunk.serial < state.next_serial and trace_for(state, chunk) is none
+}
+
+spec fn is_added(state: State, name: TraceName, number: Int) -> Bool {
+  state.traces.get(name) is some(found) and number < found.done + found.waiting.size
 }
 
 // The limits are README.md's, and are written out so that a slip in `quota` is caught.

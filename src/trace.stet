@@ -2,7 +2,7 @@
 // methods are the only way to release a chunk or to count one.
 import bytes { Bytes }
 import ./events { Event, Pid, is_named }
-import ./fingerprint { Fingerprint }
+import ./fingerprint { Fingerprint, digest_of }
 import ./histogram { Histogram, Histograms }
 import ./refusal { Refusal }
 import ./replay { Inconsistency, Report, TaskState, TaskTable }
@@ -30,6 +30,13 @@ pub type Trace {
         and @inconsistencies == old @inconsistencies)
   }
 
+  // What a chunk is compared with never changes, even as it's counted and its events are let go.
+  claim every method except [restore] {
+    every number in 0..old @done + old @waiting.size {
+      first_copy(self, number) == first_copy(old self, number)
+    }
+  }
+
   claim every method { @serial == old @serial }
   claim @waiting_events == @waiting.map(events => events.size).sum()
 
@@ -55,6 +62,7 @@ pub fn Trace.check_is_next(self, number: Size, events: [Event]) {
 // What to tell the sender of a chunk that has already been added.
 pub fn Trace.compare(self, number: Size, sent: Fingerprint) -> Refusal {
   require number < @chunk_count()
+  claim is_verdict(result, self, number, sent)
 
   first = if number >= @done {
     fingerprint.of(@waiting[number - @done])
@@ -222,12 +230,29 @@ pub spec fn is_true_report(trace: Trace, number: Int, report: Report) -> Bool {
   is_ready(trace, number) and replay.is_report_on(report, trace.states, trace.waiting[0])
 }
 
+// The fingerprint of a chunk that has been added, unless an earlier build counted it.
+pub spec fn first_copy(trace: Trace, number: Int) -> [u8]? {
+  if number >= trace.done { return digest_of(try trace.waiting.get(number - trace.done)) }
+  oldest = trace.done - trace.fingerprints.size
+  if number < oldest { none } else { trace.fingerprints[number - oldest][..] }
+}
+
+// A chunk that's sent again differs exactly when it's known to, and is otherwise a retry.
+pub spec fn is_verdict(refusal: Refusal, trace: Trace, number: Int, sent: [u8]) -> Bool {
+  if first_copy(trace, number) is some(first) and first != sent {
+    refusal is :differs
+  } else {
+    refusal is :exists
+  }
+}
+
 pub spec fn is_blank(trace: Trace) -> Bool {
   trace.done == 0
     and trace.times_issued == 0
     and trace.states.is_empty()
     and trace.histograms.is_empty()
     and trace.inconsistencies.is_empty()
+    and trace.fingerprints.is_empty()
 }
 
 spec fn has_same_progress(before: Trace, after: Trace) -> Bool {
@@ -236,6 +261,7 @@ spec fn has_same_progress(before: Trace, after: Trace) -> Bool {
     and identical(after.states, before.states)
     and identical(after.histograms, before.histograms)
     and after.inconsistencies == before.inconsistencies
+    and after.fingerprints == before.fingerprints
 }
 
 // The new chunk is last, and those that were already waiting are kept, with their numbers.
@@ -268,6 +294,9 @@ pub spec fn has_recorded(before: Trace, after: Trace, report: Report) -> Bool {
     and histogram.has_summed_up(before.histograms, after.histograms, report.responses)
     and after.inconsistencies == before.inconsistencies + report.inconsistencies
     and after.waiting.size == before.waiting.size - 1
+    and after.fingerprints.size == before.fingerprints.size + 1
+    and after.fingerprints[..before.fingerprints.size] == before.fingerprints
+    and after.fingerprints[before.fingerprints.size] == digest_of(before.waiting[0])
     and (every index in 0..after.waiting.size { after.waiting[index] == before.waiting[index + 1] })
     and every pid: Pid {
       is_named(pid, before.waiting[0]) or after.states.get(pid) == before.states.get(pid)
