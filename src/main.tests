@@ -494,6 +494,28 @@ test "a real worker carries on after the server restarts" {
   })
 }
 
+test "the waits of 5,000 tasks are all measured across a restart" {
+  with_server(() => {
+    process = start_worker()
+    pids = List.filled_by(5_000, index => index + 1)
+    expect put("wide", 0, pids.map(pid => "wakeup 100 {pid}\n").join("")) == "OK\n"
+    wait(5s)
+    expect ask("STATUS wide") == "OK done 1 of 1 inconsistencies 0\n"
+    send_sigterm()
+    start([])
+    close("engineer")
+
+    expect put("wide", 1, pids.map(pid => "switch 150 0 preempted {pid}\n").join("")) == "OK\n"
+    wait(10s)
+    expect ask("STATUS wide") == "OK done 2 of 2 inconsistencies 0\n"
+    tasks_seen = pids.map(pid => "task {pid} count 1 worst 50\n").join("")
+    expected = "OK\n{tasks_seen}END\n"
+    reply = write_bytes_until("engineer", "TASKS wide\n", 5s, _ => false)
+    expect reply.bytes().utf8_lossy() == expected
+    process.signal(:kill)
+  })
+}
+
 test "a real worker is back within 5 s, however long the server was away" {
   with_server(() => {
     process = start_worker()

@@ -89,6 +89,35 @@ test "a long chunk and its inconsistencies are saved in small rows" {
   state.each_row(row => { expect bytes.encode(row).size < 32_000 })
 }
 
+// Leaves four tasks, each in a different state, a response and an inconsistency.
+fn events_of_round(round: Size) -> List<Event> {
+  pid = 4 * round + 1
+  [
+    Event { time: round, action: :wakeup(pid) },
+    Event { time: round, action: :wakeup(pid + 1) },
+    Event { time: 3 * round, action: :switch(pid + 2, :sleeping, pid + 1) },
+    Event { time: 4 * round, action: :switch(pid + 1, :preempted, pid + 3) },
+  ]
+}
+
+test "a snapshot's rows rebuild a trace that has thousands of every part" {
+  size = 5_001
+  var state = new()
+  for round in 0..size {
+    take_step(edit state, :put(:boot, [Event { time: round, action: :exit(1) }]))
+    take_step(edit state, :finish(:boot))
+  }
+
+  take_step(edit state, :put(:boot, List.filled_by(size, events_of_round).flat_map(each => each)))
+  take_step(edit state, :finish(:boot))
+  for round in 0..size { take_step(edit state, :put(:boot, events_of_round(round))) }
+
+  trace = state.traces["boot"]
+  expect trace.states.size == 4 * size and trace.fingerprints.size > size
+  expect trace.histograms.size == size and trace.inconsistencies.size == size
+  expect restored(state) == state
+}
+
 // `state_with_results`, as it was saved before there were fingerprints.
 fn state_of_an_earlier_build() -> State {
   var state = new()
