@@ -8,6 +8,7 @@ import ./fingerprint { Fingerprint, digest_of }
 import ./queries { Question, View }
 import ./refusal { Refusal }
 import ./replay { Report }
+import ./snapshot { Image, Writer, with_row }
 import ./trace {
   Heading, Part, Trace, Work, has_added, has_issued, has_recorded, is_blank, is_ready,
   is_true_report, is_verdict,
@@ -254,19 +255,16 @@ WholeState is Bytes
 pub State is state_machine.InRows {
   Row = SavedRow
 
-  fn each_row(self, save: fn(take SavedRow)) {
-    save(:next_serial(@next_serial))
-    for name, trace in @traces {
-      save(:trace(name, trace.heading()))
-      trace.each_part(part => save(:part(part)))
-    }
-  }
+  fn each_row(self, save: fn(take SavedRow)) { _ = @save_rows(save) }
 
   fn restore(edit self, row: SavedRow) {
+    claim identical(image_of(self), with_row(image_of(old self), row))
+
     match row {
       :next_serial(next_serial) => self = State { next_serial }
       :trace(name, heading) => {
         if heading.serial >= @next_serial { panic("a saved trace's serial has been given out") }
+        if @traces.has(name) { panic("a trace was saved twice") }
         @traces[name] = Trace.from_heading(heading)
       }
       :part(part) => @traces.value_at(@traces.size - 1).restore(part)
@@ -280,7 +278,49 @@ pub State is state_machine.InRows {
   }
 }
 
+fn State.save_rows(self, save: fn(take SavedRow)) -> Writer {
+  // The rows add up to the whole state.
+  claim identical(result.image, image_of(self))
+
+  spec whole = image_of(self)
+  var writer = Writer.new()
+  writer.write(:next_serial(@next_serial), save)
+  for index in 0..@traces.size {
+    invariant identical(writer.image, Image {
+      ..whole,
+      names: whole.names[..index],
+      traces: whole.traces[..index],
+    })
+
+    trace = @traces.value_at(index)
+    writer.write(:trace(@traces.key_at(index), trace.heading()), save)
+    trace.each_part(edit writer, save)
+  }
+
+  writer
+}
+
 // ## Terms for the claims
+
+spec fn image_of(state: State) -> Image {
+  Image {
+    next_serial: state.next_serial,
+    names: state.traces.keys(),
+    traces: state.traces.values().map(each => snapshot.image_of(each)),
+  }
+}
+
+// This fails if State gets a field that its image leaves out.
+pub proof fn an_image_is_the_whole_state(one: State, other: State) {
+  require identical(image_of(one), image_of(other))
+  claim one == other
+
+  prove every index in 0..one.traces.size {
+    one.traces.value_at(index) == other.traces.value_at(index)
+  } by {
+    snapshot.an_image_is_the_whole_trace(one.traces.value_at(index), other.traces.value_at(index))
+  }
+}
 
 spec fn target_of(command: Command) -> TraceName {
   match command {

@@ -6,6 +6,8 @@ import ./fingerprint { Fingerprint, digest_of }
 import ./histogram { Histogram, Histograms }
 import ./refusal { Refusal }
 import ./replay { Inconsistency, Report, TaskState, TaskTable }
+import ./snapshot { TraceImage, Writer, image_of, with_part }
+import ./state { SavedRow }
 
 pub type Trace {
   pub readonly serial: Size,  // Tells this trace from a dropped one that had the same name.
@@ -183,25 +185,75 @@ pub fn Trace.heading(self) -> Heading {
   Heading { serial: @serial, done: @done, times_issued: @times_issued }
 }
 
-pub fn Trace.each_part(self, save: fn(take Part)) {
-  for events in @waiting {
-    save(:chunk(events.size))
-    for batch in events.chunks(max_items_per_part) { save(:events(copy batch)) }
+pub fn Trace.each_part(self, edit writer: Writer, save: fn(take SavedRow)) {
+  // After the trace's heading, these parts add up to all the rest of it, however large it is.
+  proved require identical(
+    writer.image.traces.last(),
+    some(TraceImage { heading: image_of(self).heading }),
+  )
+  claim writer.is_at(old writer.image, image_of(self))
+
+  spec start = writer.image
+  spec whole = image_of(self)
+  spec var saved = TraceImage { heading: whole.heading }
+  for index, events in @waiting {
+    invariant writer.is_at(start, TraceImage { ..saved, waiting: whole.waiting[..index] })
+
+    writer.write_part(:chunk(events.size), save)
+    for at in 0..events.size by max_items_per_part {
+      invariant writer.is_at(start, TraceImage {
+        ..saved,
+        waiting: whole.waiting[..index] + [events.first_items(at)],
+      })
+
+      writer.write_part(:events(batch_at(at, events)), save)
+    }
   }
 
-  for pid, state in @states { save(:task(pid, state)) }
-  for pid, times in @histograms { save(:histogram(pid, times)) }
-  for batch in @inconsistencies.chunks(max_items_per_part) { save(:inconsistencies(copy batch)) }
-  for counted in @fingerprints { save(:fingerprint(counted)) }
+  spec saved = TraceImage { ..saved, waiting: whole.waiting }
+  for index in 0..@states.size {
+    invariant writer.is_at(start, TraceImage { ..saved, states: whole.states[..index] })
+
+    writer.write_part(:task(@states.key_at(index), @states.value_at(index)), save)
+  }
+
+  spec saved = TraceImage { ..saved, states: whole.states }
+  for index in 0..@histograms.size {
+    invariant writer.is_at(start, TraceImage { ..saved, histograms: whole.histograms[..index] })
+
+    writer.write_part(:histogram(@histograms.key_at(index), @histograms.value_at(index)), save)
+  }
+
+  spec saved = TraceImage { ..saved, histograms: whole.histograms }
+  for at in 0..@inconsistencies.size by max_items_per_part {
+    invariant writer.is_at(start, TraceImage {
+      ..saved,
+      inconsistencies: @inconsistencies.first_items(at),
+    })
+
+    writer.write_part(:inconsistencies(batch_at(at, @inconsistencies)), save)
+  }
+
+  for index, counted in @fingerprints {
+    invariant writer.is_at(start, TraceImage { ..whole, fingerprints: @fingerprints[..index] })
+
+    writer.write_part(:fingerprint(counted), save)
+  }
+}
+
+fn batch_at<T: Copy>(at: Size, items: [T]) -> List<T> {
+  copy items[at..].first_items(max_items_per_part)
 }
 
 pub fn Trace.from_heading(heading: Heading) -> Trace {
-  claim result.serial == heading.serial
+  claim identical(image_of(result), TraceImage { heading })
 
   Trace { serial: heading.serial, done: heading.done, times_issued: heading.times_issued }
 }
 
 pub fn Trace.restore(edit self, part: Part) {
+  claim identical(image_of(self), with_part(image_of(old self), part))
+
   match part {
     :chunk(event_count) => {
       var events = List<Event>()
@@ -212,8 +264,10 @@ pub fn Trace.restore(edit self, part: Part) {
       @waiting[@waiting.size - 1].extend(events)
       @waiting_events += events.size
     }
-    :task(pid, state) => @states[pid] = state
-    :histogram(pid, times) => @histograms[pid] = times
+    :task(pid, state) => if @states.put(pid, state) is not none { panic("a state was saved twice") }
+    :histogram(pid, times) => if @histograms.put(pid, times) is not none {
+      panic("a histogram was saved twice")
+    }
     :inconsistencies(batch) => @inconsistencies.extend(batch)
     :fingerprint(counted) => @fingerprints.push(counted)
   }
