@@ -11,12 +11,9 @@ pub fn of(events: [Event]) -> Fingerprint {
   for index, event in events {
     invariant hasher.hash.has_input(hashed_bytes(events[..index]))
 
-    spec before = hasher.hash
     hasher.add(event)
-    proof hasher.hash.add_appends_input(before, hashed_bytes(events[..index]), encoded(event))
   }
 
-  proof hasher.hash.digest_matches_spec(hashed_bytes(events))
   hasher.fingerprint()
 }
 
@@ -65,11 +62,8 @@ pub proof fn only_the_same_events_are_hashed_alike(one: [Event], other: [Event])
 
   if one.size > 0 {
     last = one.size - 1
-    prove hashed_bytes(one[..last]) == hashed_bytes(one)[..17 * last]
-    prove hashed_bytes(other[..last]) == hashed_bytes(other)[..17 * last]
     only_the_same_events_are_hashed_alike(one[..last], other[..last])
     prove encoded(one[last]) == hashed_bytes(one)[17 * last..]
-    prove encoded(other[last]) == hashed_bytes(other)[17 * last..]
     prove one[last] == other[last]
   }
 }

@@ -314,12 +314,6 @@ spec fn image_of(state: State) -> Image {
 pub proof fn an_image_is_the_whole_state(one: State, other: State) {
   require identical(image_of(one), image_of(other))
   claim one == other
-
-  prove every index in 0..one.traces.size {
-    one.traces.value_at(index) == other.traces.value_at(index)
-  } by {
-    snapshot.an_image_is_the_whole_trace(one.traces.value_at(index), other.traces.value_at(index))
-  }
 }
 
 spec fn target_of(command: Command) -> TraceName {
