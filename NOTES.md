@@ -1,18 +1,6 @@
 # Notes
 
 ## Open questions about the spec
-- **What is a task's state before chunk 0?** The spec doesn't say, and to assume one would be a
-  guess. So every task starts unknown, and a switch to a task that hasn't been seen is an
-  inconsistency. A real trace will have a few of those at its start.
-- **What is a task's state after an inconsistent switch?** It's running, since the event says so.
-  No wakeup is made up for it, and no response time is counted.
-- **Is a reused pid the same task?** An exit ends any wait, so no response time spans two tasks. But
-  histograms are kept by pid, so two tasks that had the same one share a histogram.
-- **Should the server check a worker's numbers?** It doesn't, since the spec gives the replay to the
-  workers. So rules 4 and 5 hold only with a correct worker, such as the bundled one. Another can
-  invent a time or leave findings out. To rule that out, the server would replay each chunk itself.
-- **Who may connect?** The spec has no sign-in, so anyone who can reach the port can drop a trace or
-  act as a worker. The alternative is a token for engineers and one for workers.
 - **Should a `PUT` that couldn't be compared close the connection?** While the disk is failing, and
   not just full, the server may be unable to look at the first copy. That `PUT` gets
   `ERR unavailable` and the connection stays open. If the disk then recovers, the next chunk on that
@@ -32,8 +20,15 @@
 8. A chunk that's sent again is called a retry only if its events are those that were added, and a
    true retry is never told that it differs. README.md has the one exception, for an earlier build's
    data.
+9. A restart changes no trace's states, waiting chunks or results, however large it is.
 
 ## Other rules
+- Every task starts unknown, so a switch to one that hasn't been seen is an inconsistency. A real
+  trace will have a few of those at its start.
+- A task is running after an inconsistent switch to it. No wakeup is made up for it.
+- Tasks that had the same pid share a histogram. An exit ends any wait, so no response time spans two.
+- The server trusts a worker's numbers, beyond the checks that README.md lists. So rules 4 and 5 hold
+  only with a correct worker, such as the bundled one.
 - A task that's woken twice before it runs is measured from the first wakeup.
 - A wakeup of a running or preempted task changes nothing. The wait after a preemption isn't a
   response time.
@@ -48,6 +43,7 @@
 - A report on a dropped trace is refused, even if a new trace has taken its name.
 - Every reissue is logged. So are a chunk's first 20 inconsistencies, and a count of the rest.
   `INCONSISTENCIES` has them all, even those that a crash or a failing disk kept out of the log.
+- A chunk is refused for lack of memory if there's no room for it at any point as it arrives.
 - A dropped trace stays on disk until the next snapshot, which a clean shutdown also takes. `DROP` is
   a write, so it's refused while the disk is full.
 - A connection is closed after ten silent minutes between requests, or one in the middle of a request.

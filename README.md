@@ -38,7 +38,7 @@ A worker has 60 s for a chunk before it's issued again, which `serve --lease 5m`
 sign-in, so anyone who can connect can read, drop or report on any trace. Listen on a trusted network.
 
 Stop the server with SIGTERM before you upgrade it. After a kill or a crash, only the same build
-starts on its data.
+starts on its data. An earlier build can't read the data that this one saves.
 
 ## The protocol
 It's lines of text over TCP. A message with a body ends with the line `END`. Times are nanoseconds.
@@ -80,6 +80,8 @@ reuse a trace's name, drop it first. The comparison has two limits:
   `ERR exists` whatever its events.
 - The server can't tell when a sender starts at the next free number with another recording's events.
 
+While the disk is failing, and not just full, a chunk may get `ERR unavailable` without being compared.
+
 A line may have 256 bytes, a chunk a million events, and a trace's name 64 letters, digits, dots,
 dashes or underscores. A pid is at most 4,194,304. The server holds up to 10,000 traces and 10
 million waiting events, all in memory. Allow it 2 GB for those, and more for millions of tasks.
@@ -119,6 +121,19 @@ src/histogram.stet):
   state of every task that its chunk doesn't name as it was.
 - Once a trace is dropped, its chunks are never released or counted, even if its name is used again.
 
+About a chunk that's sent again (src/state.stet, src/trace.stet and src/fingerprint.stet):
+- It's refused with `differs` exactly when its fingerprint isn't that of its first copy, and otherwise
+  with `exists`. No other chunk gets either. A chunk whose fingerprint was never kept gets `exists`.
+  The query that's used when there's no room gives the same answers.
+- Counting a chunk keeps its fingerprint, and nothing but `DROP` changes what it's compared with.
+- A fingerprint is the SHA-256 of bytes that are the same only for the same events in the same order.
+  That two different chunks don't match then rests on SHA-256.
+
+About snapshots, of any size (src/snapshot.stet, src/state.stet and src/trace.stet):
+- The rows that are saved hold all of the state: every trace, with its progress, waiting chunks, task
+  states, histograms, inconsistencies and fingerprints. Each row reads back from its bytes.
+- Restoring those rows in order gives the state that was saved.
+
 About queries and leases (src/state.stet, src/queries.stet and src/dispatch.stet):
 - A query's numbers are those that its own trace has recorded.
 - The list of ready chunks has just those that can be released. Each time the dispatcher is given
@@ -127,7 +142,7 @@ About queries and leases (src/state.stet, src/queries.stet and src/dispatch.stet
 
 The proofs stop at those functions. Each is about a call that returns, so they don't rule out a
 crash in the server, or its running out of memory. A full disk or memory turns a chunk or a report
-away before it reaches them.
+away before it reaches a command.
 
 ## What's only tested
 - The connections and the bundled worker: that they read and write the protocol faithfully, pass the
@@ -135,13 +150,17 @@ away before it reaches them.
   compares the real server and worker with one replay of each whole trace.
 - That the dispatcher is kept up to date and waiting workers are woken, so that a lost chunk really
   is issued again, and the order in which workers and traces take turns.
-- Which `ERR` a refusal gets, except `no_trace` for a dropped trace's chunk. The limits on lines,
-  chunks, connections and time, and the log.
+- Which `ERR` a refusal gets, except `exists`, `differs`, and `no_trace` for a dropped trace's chunk.
+  The limits on lines, chunks, connections and time, and the log.
+- That `ERR differs` closes the connection, and that a chunk which there's no room for is still
+  fingerprinted as it arrives and compared.
 - That the rules hold across crashes, power failures and a bad disk, which are simulated.
 - That a server whose memory is full keeps answering, and finishes its chunks once there's room.
-- That a snapshot brings back the state that was saved, even when memory is full.
+- That a snapshot's rows reach the disk and come back in order, and that loading them finishes, even
+  when memory is full or a trace has a million tasks. That earlier builds' snapshots load.
 
 ## What's checked as it runs
 The server doesn't replay chunks itself. If you write your own worker, the server checks on every
 report that no time is negative and that only the chunk's tasks are touched, and trusts the rest.
-When it loads a snapshot, it checks each trace's serial number.
+When it loads a snapshot, it checks each trace's serial number, and that no trace, task state or
+histogram comes twice.

@@ -87,7 +87,7 @@ fn receive_chunk(edit connection: listener.Connection, name: TraceName, number: 
     true
   })
 
-  // A 507 means that the disk or memory had no room, and that the engine never saw the chunk.
+  // A 507 means that the disk or memory had no room, and that the chunk wasn't compared.
   add_chunk(name, number, kept) catch error.Error(failure) {
     if failure.status == 507
         and state_machine.look_up(Engine, :compare(name, number, hasher.fingerprint()))

@@ -24,6 +24,7 @@ pub type Trace {
   pub readonly fingerprints: List<Fingerprint> = [],
 }
   // Progress never goes back, and the states and results change only when it moves on by a chunk.
+  // `restore` has a claim of its own.
   claim every method except [restore] {
     @done == old @done + 1
       or (@done == old @done
