@@ -1,11 +1,7 @@
 # Notes
 
 ## Open questions about the spec
-- **Should a `PUT` that couldn't be compared close the connection?** While the disk is failing, and
-  not just full, the server may be unable to look at the first copy. That `PUT` gets
-  `ERR unavailable` and the connection stays open. If the disk then recovers, the next chunk on that
-  connection can be added, though it's another recording's. Closing would prevent that, but would
-  change what `ERR unavailable` does.
+None.
 
 ## Rules that must always hold
 1. No worker gets a chunk before the previous chunk's ending states are recorded, and it gets
@@ -21,6 +17,11 @@
    true retry is never told that it differs. README.md has the one exception, for an earlier build's
    data.
 9. A restart changes no trace's states, waiting chunks or results, however large it is.
+10. When `analyze` succeeds, the trace holds just the recording's events, once each and in order,
+    however often either end was stopped.
+11. A task's name never changes how a line of a recording is read.
+12. `WORST` gives a wait that was really counted for that task, as long as its worst in `TASKS`, also
+    after a restart.
 
 ## Other rules
 - Every task starts unknown, so a switch to one that hasn't been seen is an inconsistency. A real
@@ -49,3 +50,10 @@
 - A connection is closed after ten silent minutes between requests, or one in the middle of a request.
 - The bundled worker never gives up. It reconnects after any failure, or two silent minutes from the
   server, and waits at most 5 s between attempts.
+- A `PUT` that couldn't be compared closes the connection after its `ERR unavailable`.
+- Of a task's equal waits, `WORST` gives the one woken earliest. A worst wait that an earlier build
+  counted has no known time, until a longer one comes.
+- `analyze` sends nothing from a file that has an unreadable event, says that events were lost, or
+  leaves no events. It leaves out the events before the last `buffer started` line.
+- `analyze` adds nothing to a trace that holds anything but its file's first chunks. It stops if it
+  finds its trace dropped, or when `--patience` passes with no chunk added, compared or counted.
