@@ -50,7 +50,6 @@ None.
 - A connection is closed after ten silent minutes between requests, or one in the middle of a request.
 - The bundled worker never gives up. It reconnects after any failure, or two silent minutes from the
   server, and waits at most 5 s between attempts.
-- A `PUT` that couldn't be compared closes the connection after its `ERR unavailable`.
 - Of a task's equal waits, `WORST` gives the one woken earliest. A worst wait that an earlier build
   counted has no known time, until a longer one comes.
 - `analyze` sends nothing from a file that has an unreadable event, says that events were lost, or

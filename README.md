@@ -81,6 +81,7 @@ reuse a trace's name, drop it first. The comparison has two limits:
 - The server can't tell when a sender starts at the next free number with another recording's events.
 
 While the disk is failing, and not just full, a chunk may get `ERR unavailable` without being compared.
+The connection is then closed, and no request behind it is carried out.
 
 A line may have 256 bytes, a chunk a million events, and a trace's name 64 letters, digits, dots,
 dashes or underscores. A pid is at most 4,194,304. The server holds up to 10,000 traces and 10
@@ -152,8 +153,8 @@ away before it reaches a command.
   is issued again, and the order in which workers and traces take turns.
 - Which `ERR` a refusal gets, except `exists`, `differs`, and `no_trace` for a dropped trace's chunk.
   The limits on lines, chunks, connections and time, and the log.
-- That `ERR differs` closes the connection, and that a chunk which there's no room for is still
-  fingerprinted as it arrives and compared.
+- That `ERR differs` closes the connection, as does a chunk that couldn't be compared. That a chunk
+  which there's no room for is still fingerprinted as it arrives and compared.
 - That the rules hold across crashes, power failures and a bad disk, which are simulated.
 - That a server whose memory is full keeps answering, and finishes its chunks once there's room.
 - That a snapshot's rows reach the disk and come back in order, and that loading them finishes, even

@@ -659,3 +659,21 @@ test "of the senders that race for a chunk's number, only those with the winner'
     process.signal(:kill)
   })
 }
+
+test "a chunk that can't be compared closes the connection, so the next one isn't added" {
+  with_server(() => {
+    expect put("boot", 0, "wakeup 100 7\n") == "OK\n"
+    set_disk_fault(:error)
+    expect write_bytes("other", "PUT idle 0\nEND\n", 30s).bytes() == "ERR unavailable\n"
+
+    if each(false, true) { runtime.simulate_memory_shortage(true) }
+    second_recording = "PUT boot 0\nwakeup 9000 7\nEND\nPUT boot 1\nEND\n"
+    reply = write_bytes_until("second sender", second_recording, 60s, _ => false)
+    expect reply.bytes().utf8_lossy() == "ERR unavailable\n"
+    expect reply.is_closed()
+
+    set_disk_fault(:ok)
+    wait(30s)
+    expect ask("STATUS boot") == "OK done 0 of 1 inconsistencies 0\n"
+  })
+}

@@ -26,6 +26,9 @@ pub const options: listener.Options = listener.Options {
 const bytes_to_save_an_event = 3 * 32
 const events_per_memory_check = 1_024
 
+// The disk is failing, so there's no telling whether a chunk differs from a first copy.
+type NotCompared { failure: error.Error }
+
 pub fn handle_connection(edit connection: listener.Connection) {
   loop {
     connection.mark_idle()  // A shutdown doesn't wait for a connection that is between requests.
@@ -36,13 +39,16 @@ pub fn handle_connection(edit connection: listener.Connection) {
         Refusal(reason) => connection.send("ERR {reason.name}\n")
         Violation(reason) => return connection.send("ERR {reason.name}\n")
         listener.EndReason(reason) => fail reason
-        error.Error(failure) => {
-          logging.error("storage is unavailable", [("reason", "{failure}")])
-          connection.send("ERR unavailable\n")
-        }
+        error.Error(failure) => send_unavailable(edit connection, failure)
+        NotCompared { failure } => return send_unavailable(edit connection, failure)
       }
     }
   }
+}
+
+fn send_unavailable(edit connection: listener.Connection, failure: error.Error) {
+  logging.error("storage is unavailable", [("reason", "{failure}")])
+  connection.send("ERR unavailable\n")
 }
 
 // The listener calls this whenever a connection ends, unless handle_connection returned normally.
@@ -89,12 +95,12 @@ fn receive_chunk(edit connection: listener.Connection, name: TraceName, number: 
 
   // A 507 means that the disk or memory had no room, and that the chunk wasn't compared.
   add_chunk(name, number, kept) catch error.Error(failure) {
-    if failure.status == 507
-        and state_machine.look_up(Engine, :compare(name, number, hasher.fingerprint()))
-          is :compared(refusal) {
-      fail refusal
+    if failure.status != 507 { fail NotCompared { failure } }
+    found = state_machine.look_up(Engine, :compare(name, number, hasher.fingerprint())) catch e {
+      fail NotCompared { failure: e }
     }
 
+    if found is :compared(refusal) { fail refusal }
     fail failure
   }
 
