@@ -50,8 +50,6 @@ None.
 - A connection is closed after ten silent minutes between requests, or one in the middle of a request.
 - The bundled worker never gives up. It reconnects after any failure, or two silent minutes from the
   server, and waits at most 5 s between attempts.
-- Of a task's equal waits, `WORST` gives the one woken earliest. A worst wait that an earlier build
-  counted has no known time, until a longer one comes.
 - `analyze` sends nothing from a file that has an unreadable event, says that events were lost, or
   leaves no events. It leaves out the events before the last `buffer started` line.
 - `analyze` adds nothing to a trace that holds anything but its file's first chunks. It stops if it

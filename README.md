@@ -48,6 +48,7 @@ It's lines of text over TCP. A message with a body ends with the line `END`. Tim
 | `PUT trace n`, events, `END` | `OK`, once it's on disk. Chunks are numbered from 0, and added in order |
 | `STATUS trace` | `OK done COUNTED of ADDED inconsistencies COUNT` |
 | `TASKS trace` | `OK`, `task PID count COUNT worst TIME` for each measured task, worst first, `END` |
+| `WORST trace` | `OK`, `response PID WOKEN_AT RUNNING_AT` for each task's worst wait in the order of `TASKS`, `END` |
 | `HISTOGRAM trace pid` | `OK`, `bucket LOWEST HIGHEST COUNT` for each bucket that isn't empty, `END` |
 | `INCONSISTENCIES trace [skip]` | `OK`, up to 10,000 inconsistencies after the first `skip`, `END` |
 | `DROP trace` | `OK`. The trace's chunks and results are deleted |
@@ -82,6 +83,9 @@ reuse a trace's name, drop it first. The comparison has two limits:
 
 While the disk is failing, and not just full, a chunk may get `ERR unavailable` without being compared.
 The connection is then closed, and no request behind it is carried out.
+
+Of a task's equal waits, `WORST` gives the one woken earliest. A worst wait that was counted by a
+build from before `WORST` has no known time, so its task is left out until a longer one comes.
 
 A line may have 256 bytes, a chunk a million events, and a trace's name 64 letters, digits, dots,
 dashes or underscores. A pid is at most 4,194,304. The server holds up to 10,000 traces and 10

@@ -89,6 +89,7 @@ fn expect_each_chunk_counted_once() {
   expect send("reader", "STATUS boot\n") == "OK done 3 of 3 inconsistencies 1\n"
   expect send("reader", "TASKS boot\n")
     == "OK\ntask 7 count 1 worst 50\ntask 8 count 1 worst 2\nEND\n"
+  expect send("reader", "WORST boot\n") == "OK\nresponse 7 100 150\nresponse 8 110 112\nEND\n"
 }
 
 test "whatever fails, no chunk is released ahead of its predecessor's states, or counted twice" {

@@ -21,15 +21,24 @@ pub fn highest_in(bucket: Bucket) -> Nanos { Int.max_value() >> (63 - bucket) }
 pub type Histogram {
   pub readonly counts: Map<Bucket, Size> = Map(),  // Empty buckets are left out.
   pub readonly worst: Nanos = 0,
+  // When the worst wait began. It's none if an earlier build counted that wait, and didn't keep
+  // this.
+  pub readonly worst_woken_at: Nanos? = none,
 }
 
 pub Histogram is Bytes
 
 pub fn Histogram.total(self) -> Int { @counts.values().sum() }
 
-fn Histogram.add(edit self, time: Nanos) {
+fn Histogram.add(edit self, response: Response) {
+  time = response.time()
   @counts.get_or_insert(bucket_of(time), 0) += 1
-  @worst = max(@worst, time)
+  if time > @worst {
+    @worst = time
+    @worst_woken_at = response.woken_at
+  } else if time == @worst and @worst_woken_at is some(woken_at) {
+    @worst_woken_at = min(woken_at, response.woken_at)
+  }
 }
 
 pub type Histograms = Map<Pid, Histogram>
@@ -42,7 +51,9 @@ pub fn merge(edit histograms: Histograms, responses: [Response]) {
     invariant has_gained(old histograms, histograms, responses[..index])
     invariant has_summed_up(old histograms, histograms, responses[..index])
 
-    histograms.get_or_insert(response.pid, Histogram {}).add(response.time())
+    // A task's first wait is its worst, even if it took no time.
+    histograms.get_or_insert(response.pid, Histogram { worst_woken_at: response.woken_at })
+      .add(response)
   }
 }
 
@@ -84,6 +95,10 @@ pub spec fn total_in(histograms: Histograms, pid: Pid) -> Int {
 }
 
 pub spec fn worst_in(histograms: Histograms, pid: Pid) -> Int { histograms.get(pid)?.worst else 0 }
+
+pub spec fn woken_in(histograms: Histograms, pid: Pid) -> Nanos? {
+  histograms.get(pid)?.worst_woken_at
+}
 
 pub spec fn count_in(histograms: Histograms, pid: Pid, bucket: Bucket) -> Int {
   histogram = histograms.get(pid) else return 0

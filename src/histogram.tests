@@ -17,3 +17,31 @@ test "each task's responses are merged into its own histogram" {
   expect histograms[7].total() == 3 and histograms[7].worst == 40
   expect histograms[8].total() == 1 and histograms[8].worst == 900
 }
+
+fn wait(woken_at: Nanos, running_at: Nanos) -> Response {
+  Response { pid: 7, woken_at, running_at }
+}
+
+test "of equal waits the one woken earliest is kept, whichever is counted first" {
+  time = each(0, 5)
+  var histograms: Histograms = Map()
+  merge(edit histograms, [wait(20, 20 + time)])
+  expect histograms[7].worst_woken_at == 20
+
+  merge(edit histograms, [wait(10, 10 + time), wait(30, 30 + time)])
+  expect histograms[7].worst_woken_at == 10
+
+  merge(edit histograms, [wait(40, 46), wait(1, 2)])
+  expect histograms[7].worst_woken_at == 40
+}
+
+test "a worst wait that an earlier build counted has no time until a longer one comes" {
+  worst = each(0, 5)
+  var histograms: Histograms = Map()
+  histograms[7] = Histogram { counts: Map.of_pairs([(bucket_of(worst), 1)]), worst }
+  merge(edit histograms, [wait(0, 0), wait(10, 10 + worst)])
+  expect histograms[7].worst_woken_at is none
+
+  merge(edit histograms, [wait(20, 21 + worst)])
+  expect histograms[7].worst_woken_at == 20
+}

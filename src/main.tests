@@ -346,6 +346,8 @@ test "an engineer sees the results so far while the run goes on" {
     _ = send("ann", "TAKE\n")
     expect ask("STATUS boot") == "OK done 0 of 2 inconsistencies 0\n"
     expect ask("TASKS boot") == "OK\nEND\n"
+    expect ask("WORST boot") == "OK\nEND\n"
+    expect ask("WORST nothing") == "ERR no_trace\n"
 
     report = """
       REPORT
@@ -360,6 +362,7 @@ test "an engineer sees the results so far while the run goes on" {
     expect send("ann", "{report}\n") == "OK\n"
     expect ask("STATUS boot") == "OK done 1 of 2 inconsistencies 1\n"
     expect ask("TASKS boot") == "OK\ntask 8 count 1 worst 900\ntask 7 count 2 worst 40\nEND\n"
+    expect ask("WORST boot") == "OK\nresponse 8 10 910\nresponse 7 0 40\nEND\n"
     expect ask("HISTOGRAM boot 7") == "OK\nbucket 4 7 1\nbucket 32 63 1\nEND\n"
     expect ask("HISTOGRAM boot 9") == "OK\nEND\n"
     expect ask("INCONSISTENCIES boot") == "OK\ninconsistency 8 930 sleeping\nEND\n"

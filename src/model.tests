@@ -78,6 +78,20 @@ fn expected_tasks(whole: Report) -> Text {
     .join("")
 }
 
+// A task's longest wait, and of several, the one woken earliest.
+fn expected_worst(whole: Report) -> Text {
+  waits =
+    whole.responses.sorted_by(each => (each.woken_at - each.running_at, each.pid, each.woken_at))
+  var text = "", shown = Set<Int>()
+  for wait in waits {
+    if shown.add(wait.pid) {
+      text.add("response {wait.pid} {wait.woken_at} {wait.running_at}\n")
+    }
+  }
+
+  text
+}
+
 fn expected_buckets(times: [Int]) -> Text {
   var text = ""
   for highest in [0, 1, 3, 7, 15, 31, 63, 127, 255] {
@@ -98,6 +112,7 @@ fn expect_answers(name: Str, model: ModelTrace) {
   progress = "done {model.chunks.size} of {model.chunks.size}"
   expect send("STATUS {name}\n") == "OK {progress} inconsistencies {whole.inconsistencies.size}\n"
   expect send("TASKS {name}\n") == "OK\n{expected_tasks(whole)}END\n"
+  expect send("WORST {name}\n") == "OK\n{expected_worst(whole)}END\n"
   for pid in 1..=2 {
     expect send("HISTOGRAM {name} {pid}\n") == "OK\n{expected_buckets(times_of(whole, pid))}END\n"
   }

@@ -1,7 +1,7 @@
 // Reads and writes the lines of the protocol, which README.md describes.
 import ./events { Departure, Event, Nanos, Pid }
 import ./histogram
-import ./queries { Question, View }
+import ./queries { Question, TaskSummary, View }
 import ./replay { Cause, Inconsistency, Report, Response, TaskState, TaskTable }
 import ./state { ChunkId, TraceName }
 import ./trace { Work }
@@ -22,6 +22,7 @@ pub fn parse_request(line: Str) -> Request? {
     ["TAKE"] => :take_chunk
     ["STATUS", name] => :ask(try TraceName.of(name), :status)
     ["TASKS", name] => :ask(try TraceName.of(name), :tasks)
+    ["WORST", name] => :ask(try TraceName.of(name), :worst)
     ["HISTOGRAM", name, pid] => :ask(try TraceName.of(name), :histogram(try parse_pid(pid)))
     ["INCONSISTENCIES", name] => :ask(try TraceName.of(name), :inconsistencies(0))
     ["INCONSISTENCIES", name, skipped] => {
@@ -128,8 +129,14 @@ pub fn view_message(view: View) -> Text {
       return "OK done {done} of {added} inconsistencies {inconsistencies}\n"
     }
     :tasks(summaries) => {
-      for task in summaries.sorted_by(task => (-task.worst, task.pid)) {
+      for task in worst_first(summaries) {
         body.add("task {task.pid} count {task.count} worst {task.worst}\n")
+      }
+    }
+    :worst(summaries) => {
+      for task in worst_first(summaries) {
+        woken_at = task.worst_woken_at else continue
+        body.add("response {task.pid} {woken_at} {woken_at + task.worst}\n")
       }
     }
     :histogram(counts) => {
@@ -145,6 +152,10 @@ pub fn view_message(view: View) -> Text {
   }
 
   "OK\n{body}END\n"
+}
+
+fn worst_first(summaries: [TaskSummary]) -> List<TaskSummary> {
+  summaries.sorted_by(task => (-task.worst, task.pid))
 }
 
 // ## Task states

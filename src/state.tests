@@ -1,4 +1,5 @@
 import codec
+import ./histogram { Bucket, Histogram }
 import ./replay { Inconsistency, Response }
 
 const small = Quota { traces: 2, waiting_events: 5 }
@@ -118,10 +119,23 @@ test "a snapshot's rows rebuild a trace that has thousands of every part" {
   expect restored(state) == state
 }
 
-// `state_with_results`, as it was saved before there were fingerprints.
+data EarlierHistogram { counts: Map<Bucket, Size>, worst: Int }
+EarlierHistogram is Bytes
+
+fn without_time(times: Histogram) -> Histogram {
+  saved = bytes.encode(EarlierHistogram { counts: times.counts, worst: times.worst })
+  bytes.try_decode<Histogram>(saved) else panic("an unreadable histogram")
+}
+
+// `state_with_results`, as it was saved before there were fingerprints or times of worst waits.
 fn state_of_an_earlier_build() -> State {
   var state = new()
-  state_with_results().each_row(row => if row is not :part(:fingerprint(_)) { state.restore(row) })
+  state_with_results().each_row(row => match row {
+    :part(:fingerprint(_)) => {}
+    :part(:histogram(pid, times)) => state.restore(:part(:histogram(pid, without_time(times))))
+    else => state.restore(row)
+  })
+
   state
 }
 
@@ -149,6 +163,7 @@ test "an earlier build's rows are loaded, and all but the chunks that it counted
   }
 
   expect state == state_of_an_earlier_build()
+  expect state.traces["boot"].histograms[7].worst_woken_at is none
 
   take_step(edit state, :put(:boot, [wakeup]))
   if each(false, true) {
