@@ -6,16 +6,19 @@ import system
 import tasks
 import server/listener
 import server/state_machine
+import ./analyze
 import ./dispatch { Dispatch, Dispatcher }
 import ./handout
-import ./state { Engine }
+import ./protocol
+import ./state { Engine, TraceName }
 import ./talk
 import ./worker
 
 // Measures scheduling latency in kernel traces, one chunk at a time.
 type Mode =
-  | serve(ServeOptions)  // keep traces, and hand their chunks to workers
-  | work(WorkOptions)    // take chunks from a server, and replay them
+  | serve(ServeOptions)      // keep traces, and hand their chunks to workers
+  | work(WorkOptions)        // take chunks from a server, and replay them
+  | analyze(AnalyzeOptions)  // send a kernel's recording, and print its worst waits
 
 Mode is cli.Cli
 
@@ -29,11 +32,24 @@ data WorkOptions {
   server: settings.Peer,  // the server's HOST:PORT
 }
 
+type ChunkSize = Int where 1 <= it <= protocol.max_chunk_events
+
+data AnalyzeOptions {
+  file: cli.File,
+  server: settings.Peer,       // the server's HOST:PORT
+  trace: TraceName,            // the name to keep the recording under
+  chunk: ChunkSize = 100_000,  // how many events go in each chunk
+}
+
+AnalyzeOptions is cli.Cli { file as "FILE", trace as "--trace NAME" }
+
 fn main() {
   system.private_file_modes()  // so that this machine's other users can't read what it saves
   match cli.read<Mode>("chunkd") {
     :serve(options) => serve(options.listen, options.data.path(), options.lease)
     :work(options) => worker.run(options.server)
+    :analyze(options) =>
+      analyze.run(options.server, options.trace, options.file.path(), options.chunk)
   }
 }
 

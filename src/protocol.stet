@@ -63,6 +63,13 @@ fn event_line(event: Event) -> Text {
   }
 }
 
+pub fn put_message(name: TraceName, number: Size, events: [Event]) -> Text {
+  var message = "PUT {name} {number}\n"
+  for event in events { message.add(event_line(event)) }
+
+  message + "END\n"
+}
+
 pub fn chunk_message(chunk: ChunkId, work: Work) -> Text {
   var message = "CHUNK {chunk.name} {chunk.number}\n"
   add_task_lines(edit message, work.starting)
@@ -152,6 +159,29 @@ pub fn view_message(view: View) -> Text {
   }
 
   "OK\n{body}END\n"
+}
+
+// The chunks counted, the chunks added and the inconsistencies in an answer to STATUS.
+pub fn parse_status(line: Str) -> (Size, Size, Size)? {
+  ["OK", "done", done, "of", added, "inconsistencies", found] = line.words().list() else return none
+  (try parse_size(done), try parse_size(added), try parse_size(found))
+}
+
+// A line of an answer to TASKS.
+pub fn parse_summary(line: Str) -> TaskSummary? {
+  ["task", pid, "count", count, "worst", worst] = line.words().list() else return none
+  TaskSummary {
+    pid: try parse_pid(pid),
+    count: try parse_size(count),
+    worst: try parse_nanos(worst),
+    worst_woken_at: none,
+  }
+}
+
+// A line of an answer to WORST.
+pub fn parse_response(line: Str) -> Response? {
+  :response(response) = try parse_finding(line) else return none
+  response
 }
 
 fn worst_first(summaries: [TaskSummary]) -> List<TaskSummary> {

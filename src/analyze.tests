@@ -1,0 +1,184 @@
+// These tests run the real command, server and worker on simulated machines.
+import server/scenarios {
+  CommandResult, HostProcess, close, host, kill, send_sigterm, start, write_bytes,
+}
+import ./main
+
+with scenarios
+
+// From ftrace.
+const file_a: List<Text> = [
+  "# tracer: nop",
+  "          <idle>-0       [000] d.h3.   100.000010: sched_wakeup: comm=Web Content pid=7 prio=120 target_cpu=000",
+  "          <idle>-0       [000] d..2.   100.000060: sched_switch: prev_comm=swapper/0 prev_pid=0 prev_prio=120 prev_state=R ==> next_comm=Web Content next_pid=7 next_prio=120",
+  "     Web Content-7       [000] d..3.   100.000100: sched_waking: comm=kworker/0:1 pid=9 prio=120 target_cpu=000",
+  "     Web Content-7       [000] d..4.   100.000102: sched_wakeup: comm=kworker/0:1 pid=9 prio=120 target_cpu=000",
+  "     Web Content-7       [000] .....   100.000110: tracing_mark_write: sched_switch: frame 3",
+  "     Web Content-7       [000] d..2.   100.000400: sched_switch: prev_comm=Web Content prev_pid=7 prev_prio=120 prev_state=R+ ==> next_comm=kworker/0:1 next_pid=9 next_prio=120",
+  "     kworker/0:1-9       [000] d..2.   100.000500: sched_switch: prev_comm=kworker/0:1 prev_pid=9 prev_prio=120 prev_state=I ==> next_comm=Web Content next_pid=7 next_prio=120",
+  "           <...>-7       [000] d..2.   100.000600: sched_switch: prev_comm=Web Content prev_pid=7 prev_prio=120 prev_state=D|K ==> next_comm=swapper/0 next_pid=0 next_prio=120",
+  "          <idle>-0       [000] d.h3.   100.000700: sched_wakeup: comm=Web Content pid=7 prio=120 target_cpu=000",
+  "          <idle>-0       [000] d..2.   100.000750: sched_switch: prev_comm=swapper/0 prev_pid=0 prev_prio=120 prev_state=R ==> next_comm=Web Content next_pid=7 next_prio=120",
+]
+
+const answer_a = "events 9 left_out 0 chunks 3 inconsistencies 0\n"
+  + "task 9 count 1 worst 300000 at 100.000100 kworker/0:1\n"
+  + "task 7 count 2 worst 50000 at 100.000010 Web Content\n"
+
+// From `perf script --ns`.
+const file_b: List<Text> = [
+  "  a pid=5 prio=1    41 [001] 9876543.210987653: sched:sched_wakeup_new: comm=a pid=5 prio=1 pid=42 prio=120 target_cpu=002",
+  "         swapper     0 [002] 9876543.210987660: sched:sched_switch: prev_comm=swapper/2 prev_pid=0 prev_prio=120 prev_state=R ==> next_comm=a pid=5 prio=1 next_pid=42 next_prio=120",
+  "        ffffffff81c0a2f1 __schedule+0x2f1 ([kernel.kallsyms])",
+  "            café    42 [002] 9876543.210990000: sched:sched_stat_runtime: comm=café pid=42 runtime=2340 [ns]",
+  "            café    42 [002] 9876543.210991000: sched:sched_process_exit: comm=café pid=42 prio=120 group_dead=true",
+  "             :-1    -1 [002] 9876543.210992000: sched:sched_switch: prev_comm=café prev_pid=42 prev_prio=120 prev_state=Z ==> next_comm=[1] 2.0: z: next_pid=50 next_prio=-1",
+  "     [1] 2.0: z:    50 [002] 9876543.210993000: sched:sched_switch: prev_comm=[1] 2.0: z: prev_pid=50 prev_prio=-1 prev_state=S ==> next_comm=swapper/2 next_pid=0 next_prio=120",
+]
+
+// CPU 1 has had its early events overwritten.
+const file_c: List<Text> = [
+  "            bash-5       [000] d..3.     1.000000: sched_wakeup: comm=sshd pid=7 prio=120 target_cpu=001",
+  "##### CPU 1 buffer started ####",
+  "          <idle>-0       [001] d.h3.     3.000000: sched_wakeup: comm=sshd pid=7 prio=120 target_cpu=001",
+  "          <idle>-0       [001] d..2.     3.000004: sched_switch: prev_comm=swapper/1 prev_pid=0 prev_prio=120 prev_state=R ==> next_comm=sshd next_pid=7 next_prio=120",
+]
+
+fn text_of(lines: [Text]) -> Text { lines.join("\n") + "\n" }
+
+fn with_server(scene: fn()) {
+  settings: [Str] = ["serve", "--listen", "0.0.0.0:8090", "--data", "data"]
+  scenarios.run(main.main, settings: settings, () => {
+    host("desk").write_file("A", text_of(file_a))
+    host("desk").write_file("B", text_of(file_b))
+    scene()
+    host("analysis").kill()
+  })
+}
+
+fn start_worker() {
+  _ = host("analysis").start_command("work --server server:8090")
+}
+
+fn analyze(arguments: Str) -> CommandResult {
+  host("desk").run_command("analyze --server server:8090 {arguments}")
+}
+
+fn analyze_text(options: Str, text: [u8]) -> CommandResult {
+  host("desk").write_file("other", text)
+  analyze("{options} other")
+}
+
+fn ask(request: Str) -> Text {
+  reply = write_bytes("engineer", "{request}\n", 5s).bytes().utf8_lossy()
+  close("engineer")
+  reply
+}
+
+fn expect_failure(run: CommandResult, reason: Str) {
+  expect run.exit_code == 1 and run.stdout == ""
+  expect run.stderr.contains(reason)
+}
+
+expect [0, 1_000, 1_001, 100_000_010_000].map(time => seconds_text(time))
+  == ["0.000000", "0.000001", "0.000001001", "100.000010"]
+
+expect printable([0, 0x1b, 0x1f, ' ', '~', 0x7f, 0xff]) == "??? ~??"
+
+test "ftrace's recording is analyzed, and its worst waits outlast a restart" {
+  with_server(() => {
+    start_worker()
+    expect analyze("--trace a --chunk 4 A") == CommandResult { stdout: answer_a }
+
+    worst = "OK\nresponse 9 100000100000 100000400000\nresponse 7 100000010000 100000060000\nEND\n"
+    expect ask("WORST a") == worst
+    kill()
+    start([])
+    expect ask("WORST a") == worst
+    send_sigterm()
+    start([])
+    expect ask("WORST a") == worst
+  })
+}
+
+test "perf's recording is analyzed, even if a name is cut in the middle of a character" {
+  with_server(() => {
+    start_worker()
+    (size, name) = each((2, "caf??"), (1, "caf?"))
+    expect analyze_text("--trace b", text_of(file_b).bytes.replace("é", "é".bytes[..size]))
+      == CommandResult {
+        stdout: "events 5 left_out 0 chunks 1 inconsistencies 1\n"
+          + "task 42 count 1 worst 7 at 9876543.210987653 {name}\n",
+      }
+
+    expect ask("INCONSISTENCIES b") == "OK\ninconsistency 50 9876543210992000 unknown\nEND\n"
+  })
+}
+
+test "events from before a buffer's start are left out" {
+  with_server(() => {
+    start_worker()
+    expect analyze_text("--trace c", text_of(file_c)) == CommandResult {
+      stdout: "events 2 left_out 1 chunks 1 inconsistencies 0\n"
+        + "task 7 count 1 worst 4000 at 3.000000 sshd\n",
+    }
+  })
+}
+
+test "nothing is sent from a file that's refused" {
+  with_server(() => {
+    (text, reason) = each<(Text, Str)>(
+      (text_of(file_a).trim_suffix(" next_prio=120\n"), "line 11 "),
+      (text_of(file_a).replace_first("pid=9", "pid=4194305"), "line 4 "),
+      (text_of(file_a) + "CPU:0 [LOST 31 EVENTS]\n", "line 12 "),
+      (
+        text_of(file_b) + "swapper 0 [002] 9876543.211000000: PERF_RECORD_LOST lost 31\n",
+        "line 8 ",
+      ),
+      (text_of(file_a[..1]), "no events"),
+    )
+    expect_failure(analyze_text("--trace d --chunk 1", text), reason)
+    expect ask("STATUS d") == "ERR no_trace\n"
+  })
+}
+
+test "bad options exit with 2, and a missing file with 1" {
+  with_server(() => {
+    for arguments in [
+      "--trace d --chunk 0 A",
+      "--trace d --chunk 1000001 A",
+      "--trace d/e A",
+      "--trace d",
+      "A",
+    ] {
+      run = analyze(arguments)
+      expect run.exit_code == 2 and run.stdout == ""
+    }
+
+    expect_failure(analyze("--trace d missing"), "no such file")
+  })
+}
+
+test "a trace is carried on only if it holds just the file's first chunks" {
+  with_server(() => {
+    start_worker()
+    for _ in 0..2 {
+      expect analyze("--trace a --chunk 4 A") == CommandResult { stdout: answer_a }
+    }
+
+    first_ten = text_of(file_a[..10])
+    expect_failure(analyze("--trace a B"), "name is taken")
+    expect_failure(analyze("--trace a --chunk 5 A"), "name is taken")
+    expect_failure(analyze_text("--trace a --chunk 4", first_ten), "name is taken")
+    expect ask("STATUS a") == "OK done 3 of 3 inconsistencies 0\n"
+
+    expect analyze_text("--trace e --chunk 4", first_ten).exit_code == 0
+    for (old_time, new_time) in [("100.000010", "100.000011"), ("100.000700", "100.000701")] {
+      other = text_of(file_a).replace(old_time, new_time)
+      expect_failure(analyze_text("--trace e --chunk 4", other), "name is taken")
+    }
+
+    expect ask("STATUS e") == "OK done 2 of 2 inconsistencies 0\n"
+    expect analyze("--trace e --chunk 4 A") == CommandResult { stdout: answer_a }
+  })
+}
