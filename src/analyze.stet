@@ -6,9 +6,15 @@ import ./recording
 import ./sender { Sender }
 import ./state { TraceName }
 
-pub fn run(server: settings.Peer, name: TraceName, file: Path, chunk_size: Size) {
+pub fn run(
+  server: settings.Peer,
+  name: TraceName,
+  file: Path,
+  chunk_size: Size,
+  patience: Duration,
+) {
   checked = recording.check(file, chunk_size)
-  var trace = Sender.new(server, name, checked.chunk_count())
+  var trace = Sender.new(server, name, checked.chunk_count(), patience)
   checked.each_chunk((number, events) => trace.send_chunk(number, events))
   trace.wait_until_counted()
   summaries = trace.read_tasks()

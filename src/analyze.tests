@@ -1,6 +1,8 @@
 // These tests run the real command, server and worker on simulated machines.
+import runtime
 import server/scenarios {
-  CommandResult, HostProcess, close, host, kill, send_sigterm, start, write_bytes,
+  CommandResult, HostProcess, close, checkpoint, listen_at, power_loss, wait, host, kill,
+  send_sigterm, start, write_bytes,
 }
 import ./main
 
@@ -148,6 +150,7 @@ test "bad options exit with 2, and a missing file with 1" {
       "--trace d --chunk 0 A",
       "--trace d --chunk 1000001 A",
       "--trace d/e A",
+      "--trace d --patience 0s A",
       "--trace d",
       "A",
     ] {
@@ -180,5 +183,132 @@ test "a trace is carried on only if it holds just the file's first chunks" {
 
     expect ask("STATUS e") == "OK done 2 of 2 inconsistencies 0\n"
     expect analyze("--trace e --chunk 4 A") == CommandResult { stdout: answer_a }
+  })
+}
+
+// ## Trying again
+
+fn start_analyze(arguments: Str) -> HostProcess {
+  host("desk").start_command("analyze --server server:8090 {arguments}")
+}
+
+fn result_of(process: HostProcess, timeout: Duration) -> CommandResult {
+  exit_code = process.wait_for_exit(timeout) else panic("analyze is still running")
+  CommandResult { exit_code, stdout: process.stdout(), stderr: process.stderr() }
+}
+
+test "it gives up when no worker comes, and a later run waits for the server and carries on" {
+  with_server(() => {
+    since = checkpoint()
+    expect_failure(
+      analyze("--trace a --chunk 4 --patience 2s A"),
+      "gave up with 3 of 3 chunks added and 0 counted: no worker",
+    )
+    expect 2_000 <= checkpoint().at - since.at < 2_500
+    expect ask("STATUS a") == "OK done 0 of 3 inconsistencies 0\n"
+
+    kill()
+    process = start_analyze("--trace a --chunk 4 A")
+    wait(2s)
+    start([])
+    start_worker()
+    expect result_of(process, 5s) == CommandResult { stdout: answer_a }
+  })
+}
+
+type Trouble = no_server | no_memory | no_network | silent_server
+
+fn begin(trouble: Trouble) {
+  match trouble {
+    :no_server => kill()
+    :no_memory => runtime.simulate_memory_shortage(true)
+    :no_network => scenarios.partition([host("desk")])
+    :silent_server => scenarios.main_host().pause(40s)
+  }
+}
+
+test "it gives up on time, whatever is wrong with the server" {
+  with_server(() => {
+    (trouble, reason) = each(
+      (Trouble.no_server, "refused"),
+      (Trouble.no_memory, "ERR unavailable"),
+      (Trouble.no_network, "timed_out"),
+      (Trouble.silent_server, "didn't answer"),
+    )
+    begin(trouble)
+    since = checkpoint()
+    run = analyze("--trace a --chunk 4 --patience 5s A")
+    expect 5_000 <= checkpoint().at - since.at < 5_500
+    expect_failure(run, "gave up with 0 of 3 chunks added and 0 counted")
+    expect run.stderr.contains(reason)
+  })
+}
+
+test "it outlasts trouble that ends within its patience" {
+  with_server(() => {
+    trouble = each(Trouble.all)
+    begin(trouble)
+    process = start_analyze("--trace a --chunk 4 A")
+    wait(45s)
+    runtime.simulate_memory_shortage(false)
+    scenarios.heal_network()
+    if trouble is :no_server { start([]) }
+    start_worker()
+    expect result_of(process, 15s) == CommandResult { stdout: answer_a }
+  })
+}
+
+test "it connects again when a power failure leaves its connection silent" {
+  with_server(() => {
+    process = start_analyze("--trace a --chunk 4 A")
+    wait(1s)
+    power_loss()
+    start([])
+    start_worker()
+    expect result_of(process, 35s) == CommandResult { stdout: answer_a }
+  })
+}
+
+test "each chunk that's counted renews its patience" {
+  with_server(() => {
+    process = start_analyze("--trace a --chunk 1 --patience 2s A")
+    for _ in 0..9 {
+      wait(1500ms)
+      expect process.exit_code() is none
+      expect ask("TAKE\nREPORT\nEND").ends_with("END\nOK\n")
+    }
+
+    expect result_of(process, 1s)
+      == CommandResult { stdout: "events 9 left_out 0 chunks 9 inconsistencies 0\n" }
+  })
+}
+
+test "it stops when its trace is dropped, and doesn't make it again" {
+  with_server(() => {
+    expect analyze_text("--trace a --chunk 4 --patience 1s", text_of(file_a[..5])).exit_code == 1
+    runtime.simulate_memory_shortage(each(false, true))
+    process = start_analyze("--trace a --chunk 4 A")
+    wait(3s)
+    expect ask("DROP a") == "OK\n"
+    runtime.simulate_memory_shortage(false)
+    expect_failure(result_of(process, 2s), "dropped")
+    expect ask("STATUS a") == "ERR no_trace\n"
+  })
+}
+
+// Plays a server that gives each of these replies on a connection of its own.
+fn answer_with(replies: [Text]) {
+  for reply in replies {
+    listen_at("stand-in", 9000)
+    expect write_bytes("stand-in", "", 2s).bytes() == "STATUS a\n".bytes
+    _ = write_bytes("stand-in", reply, 1ms)
+  }
+}
+
+test "it tries again after full, unavailable, busy or half a reply, and after nothing else" {
+  with_server(() => {
+    process = host("desk").start_command("analyze --server server:9000 --trace a A")
+    answer_with(["ERR full\n", "ERR unavailable\n", "ERR busy\n", "OK done 1", "ERR malformed\n"])
+    expect_failure(result_of(process, 1s), "ERR malformed")
   })
 }

@@ -39,7 +39,8 @@ data AnalyzeOptions {
   server: settings.Peer,       // the server's HOST:PORT
   trace: TraceName,            // the name to keep the recording under
   chunk: ChunkSize = 100_000,  // how many events go in each chunk
-}
+  patience: Duration = 60s,    // how long to go on with no chunk added, compared or counted
+} where patience > 0s, "--patience must be more than 0s"
 
 AnalyzeOptions is cli.Cli { file as "FILE", trace as "--trace NAME" }
 
@@ -48,8 +49,13 @@ fn main() {
   match cli.read<Mode>("chunkd") {
     :serve(options) => serve(options.listen, options.data.path(), options.lease)
     :work(options) => worker.run(options.server)
-    :analyze(options) =>
-      analyze.run(options.server, options.trace, options.file.path(), options.chunk)
+    :analyze(options) => analyze.run(
+      options.server,
+      options.trace,
+      options.file.path(),
+      options.chunk,
+      options.patience,
+    )
   }
 }
 

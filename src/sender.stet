@@ -1,18 +1,37 @@
 // The engineer's side of the protocol, for one trace that's to hold one recording.
+import backoff
+import error
 import net
 import settings
 import tasks
 import server/listener
-import ./blocks
+import ./blocks { Violation }
 import ./events { Event }
 import ./protocol
 import ./queries { TaskSummary }
 import ./state { TraceName }
 
-const server_timeout = 30s
-const poll_interval = 100ms
+const server_timeout = 30s  // A server that has lost power doesn't close its connections.
+const first_delay = 10ms
+const max_delay = 1s
 
-pub type Problem = taken | dropped | unexpected(reply: Text)
+// Something that may pass, so it's worth trying again.
+pub type Setback = uncounted | refused(reply: Text) | unreachable(error.Error) | disconnected
+
+pub Setback is Shown {
+  fn text(self) -> LogLine {
+    match self {
+      :uncounted => "no worker has finished the next chunk"
+      :refused(reply) => "the server said {reply}"
+      :unreachable(failure) => "{failure}"
+      :disconnected => "the server didn't answer"
+    }
+  }
+}
+
+pub data Progress { chunk_count: Size, added: Size, counted: Size }
+
+pub type Problem = taken | dropped | unexpected(reply: Text) | gave_up(Progress, Setback)
 
 pub Problem is Shown {
   fn text(self) -> LogLine {
@@ -20,6 +39,7 @@ pub Problem is Shown {
       :taken => "the name is taken by a trace that isn't known to hold this file's first chunks"
       :dropped => "the trace was dropped"
       :unexpected(reply) => "the server said {reply}"
+      :gave_up(progress, setback) => "gave up with {progress.added} of {progress.chunk_count} chunks added and {progress.counted} counted: {setback}"
     }
   }
 }
@@ -30,6 +50,7 @@ pub unique type Sender {
   server: settings.Peer,
   name: TraceName,
   chunk_count: Size,  // In the recording.
+  patience: Duration,
   link: Link? = none,
   // What the trace is known to have had. Only a DROP makes these go back.
   added: Size = 0,
@@ -37,31 +58,86 @@ pub unique type Sender {
   pub readonly inconsistencies: Size = 0,
 }
 
-pub fn Sender.new(server: settings.Peer, name: TraceName, chunk_count: Size) -> Sender {
-  Sender { server, name, chunk_count }
+pub fn Sender.new(
+  server: settings.Peer,
+  name: TraceName,
+  chunk_count: Size,
+  patience: Duration,
+) -> Sender {
+  Sender { server, name, chunk_count, patience }
 }
 
 // Returns once the trace has this chunk. Call it for each chunk in order, so that none is added
 // until all before it have been compared.
 pub fn Sender.send_chunk(edit self, number: Size, events: [Event]) {
-  if number == 0 { @check_status() }
-  @put(number, protocol.put_message(@name, number, events))
+  message = protocol.put_message(@name, number, events)
+  @keep_trying((sender, is_retry) => {
+    // While the server is full, this is how we see that chunks are being counted.
+    if number == 0 or is_retry { sender.check_status() }
+    sender.put(number, message)
+  })
 }
 
 pub fn Sender.wait_until_counted(edit self) {
-  loop {
-    @check_status()
-    if @counted == @chunk_count { return }
-    _ = tasks.sleep(poll_interval)
-  }
+  @keep_trying((sender, _) => {
+    sender.check_status()
+    if sender.counted < sender.chunk_count { fail Setback.uncounted }
+  })
 }
 
 // What TASKS and WORST show, in their order.
 pub fn Sender.read_tasks(edit self) -> List<TaskSummary> {
-  summaries = @read_list("TASKS", protocol.parse_summary)
-  waits = @read_list("WORST", protocol.parse_response)
+  summaries = @keep_trying((sender, _) => sender.read_list("TASKS", protocol.parse_summary))
+  waits = @keep_trying((sender, _) => sender.read_list("WORST", protocol.parse_response))
   woken_at = Map.of(waits, wait => (wait.pid, wait.woken_at))
   summaries.map(task => TaskSummary { ..task, worst_woken_at: woken_at.get(task.pid) })
+}
+
+// ## Trying again
+
+// Repeats an attempt until it works, or the trace has stood still for as long as our patience
+// lasts. The attempt is told whether it follows a setback.
+fn Sender.keep_trying<T: Owned>(
+  edit self,
+  attempt: fn(edit Sender, Bool) -> T fails Problem | Setback | Violation | listener.EndReason,
+) -> T {
+  var deadline = Clock.monotonic() + @patience, failures = 0, last: Setback? = none
+  loop {
+    before = @progress()
+    return tasks.limit_waits(
+      deadline - Clock.monotonic(),
+      () => attempt(edit self, last is not none),
+    ) catch e {
+      setback: Setback = match e {
+        Problem(problem) => fail problem
+        Setback(setback) => setback
+        Violation(violation) => fail Problem.unexpected("something {violation.name}")
+        listener.EndReason(_) => :disconnected
+      }
+
+      if setback is not :uncounted { @link = none }
+
+      // An attempt that our own deadline cut short says less than the one before it.
+      if last is none or Clock.monotonic() < deadline { last = setback }
+      if @progress() != before {
+        deadline = Clock.monotonic() + @patience
+        failures = 0
+      }
+
+      // The delay is a small part of our patience, so that we see progress in time.
+      failures += 1
+      delay = min(backoff.delay_after(failures, first_delay, max_delay), @patience / 20)
+      if tasks.sleep(delay) is not :woke or Clock.monotonic() >= deadline {
+        fail Problem.gave_up(@progress(), last else setback)
+      }
+
+      continue
+    }
+  }
+}
+
+fn Sender.progress(self) -> Progress {
+  Progress { chunk_count: @chunk_count, added: @added, counted: @counted }
 }
 
 // ## Requests
@@ -112,12 +188,14 @@ fn problem_with(reply: Str) -> Problem {
 // Returns the first line of the reply.
 fn Sender.ask(edit self, request: Str) -> Text {
   if @link is none {
-    socket = net.connect(@server.host, @server.port)
+    socket = net.connect(@server.host, @server.port) catch e { fail Setback.unreachable(e) }
     connection = listener.wrap_outgoing(socket.id(), server_timeout)
     @link = Link { socket, connection }
   }
 
   edit link = @link else panic("the connection was just made")
   link.connection.send(request)
-  blocks.read_text_line(edit link.connection)
+  reply = blocks.read_text_line(edit link.connection)
+  if reply is "ERR full" | "ERR unavailable" | "ERR busy" { fail Setback.refused(reply) }
+  reply
 }
