@@ -2,7 +2,7 @@
 import io
 import settings
 import ./events { Nanos }
-import ./recording
+import ./recording { Recording }
 import ./sender { Sender }
 import ./state { TraceName }
 
@@ -15,9 +15,14 @@ pub fn run(
 ) {
   checked = recording.check(file, chunk_size)
   var trace = Sender.new(server, name, checked.chunk_count(), patience)
-  checked.each_chunk((number, events) => trace.send_chunk(number, events))
+  trace.check_can_compare()
+  send_chunks(edit trace, checked)
   trace.wait_until_counted()
   summaries = trace.read_tasks()
+
+  // The trace may have been dropped and replaced between any two requests. Comparing it all again
+  // shows that those results are this recording's.
+  send_chunks(edit trace, checked)
 
   var answer = "events {checked.event_count} left_out {checked.left_out} "
     + "chunks {checked.chunk_count()} inconsistencies {trace.inconsistencies}\n"
@@ -28,6 +33,10 @@ pub fn run(
   }
 
   io.write_stdout(answer)
+}
+
+fn send_chunks(edit trace: Sender, checked: Recording) {
+  checked.each_chunk((number, events) => trace.send_chunk(number, events))
 }
 
 // As a kernel writes it, so that it can be searched for.

@@ -1,5 +1,6 @@
 // These tests run the real command, server and worker on simulated machines.
 import runtime
+import tasks
 import server/scenarios {
   CommandResult, HostProcess, close, checkpoint, listen_at, power_loss, wait, host, kill,
   send_sigterm, start, write_bytes,
@@ -310,5 +311,108 @@ test "it tries again after full, unavailable, busy or half a reply, and after no
     process = host("desk").start_command("analyze --server server:9000 --trace a A")
     answer_with(["ERR full\n", "ERR unavailable\n", "ERR busy\n", "OK done 1", "ERR malformed\n"])
     expect_failure(result_of(process, 1s), "ERR malformed")
+  })
+}
+
+// ## Other senders
+
+// File A in chunks of four, as it's sent.
+const chunks_of_a: List<Text> = [
+  "wakeup 100000010000 7\nswitch 100000060000 0 preempted 7\n"
+    + "wakeup 100000100000 9\nwakeup 100000102000 9\n",
+  "switch 100000400000 7 preempted 9\nswitch 100000500000 9 sleeping 7\n"
+    + "switch 100000600000 7 sleeping 0\nwakeup 100000700000 7\n",
+  "switch 100000750000 0 preempted 7\n",
+]
+
+fn put(number: Int, events: Str) -> Text { ask("PUT a {number}\n{events}END") }
+
+test "it prints nothing of a trace that took its own one's place, whichever chunk differs" {
+  with_server(() => {
+    process = start_analyze("--trace a --chunk 4 A")
+    wait(1s)
+    host("desk").pause(5s)
+    expect ask("DROP a") == "OK\n"
+    changed = each(0..3)
+    for number, events in chunks_of_a {
+      expect put(number, if number == changed { "exit 5 7\n{events}" } else { events }) == "OK\n"
+    }
+
+    start_worker()
+    expect_failure(result_of(process, 10s), "name is taken")
+  })
+}
+
+test "it adds nothing to a trace that took its own one's place while it waited to try again" {
+  with_server(() => {
+    expect put(0, chunks_of_a[0]) == "OK\n"
+    runtime.simulate_memory_shortage(true)
+    process = start_analyze("--trace a --chunk 4 A")
+    wait(1s)
+    host("desk").pause(5s)
+    runtime.simulate_memory_shortage(false)
+    if each(false, true) {
+      kill()
+      start([])
+    }
+
+    expect ask("DROP a") == "OK\n"
+    expect put(0, "exit 5 7\n") == "OK\n"
+    expect_failure(result_of(process, 10s), "name is taken")
+    expect ask("STATUS a") == "OK done 0 of 1 inconsistencies 0\n"
+  })
+}
+
+test "a trace whose first chunk can't be compared isn't taken for this file's" {
+  with_server(() => {
+    listen_at("stand-in", 9000)
+    process = host("desk").start_command("analyze --server server:9000 --trace a A")
+    expect write_bytes("stand-in", "", 2s).bytes() == "STATUS a\n".bytes
+    expect write_bytes("stand-in", "OK done 1 of 1 inconsistencies 0\n", 2s).bytes()
+      == "PUT a 0\nEND\n".bytes
+    expect write_bytes("stand-in", "ERR exists\n", 2s).bytes().is_empty()
+    expect_failure(result_of(process, 1s), "name is taken")
+  })
+}
+
+fn expect_trace_is_a() {
+  expect ask("STATUS a") == "OK done 3 of 3 inconsistencies 0\n"
+  for number, events in chunks_of_a { expect put(number, events) == "ERR exists\n" }
+}
+
+test "of the commands that race for a name, only those with the winner's file succeed" {
+  with_server(() => {
+    start_worker()
+    host("desk").write_file("twin", text_of(file_a).replace("100.000600", "100.000601"))
+    files: List<Text> = ["A", "twin", "A", "twin"]
+    runs = simulate(only: [], () => tasks.map(files, file => analyze("--trace a --chunk 4 {file}")))
+
+    winner = if put(1, chunks_of_a[1]) == "ERR exists\n" { "A" } else { "twin" }
+    for index, run in runs {
+      if files[index] == winner {
+        expect run == CommandResult { stdout: answer_a }
+      } else {
+        expect_failure(run, "name is taken")
+      }
+    }
+
+    expect ask("STATUS a") == "OK done 3 of 3 inconsistencies 0\n"
+  })
+}
+
+test "whatever fails at either end, a run that succeeds is right, and a later one finishes" {
+  with_server(() => {
+    start_worker()
+    first = simulate(() => analyze("--trace a --chunk 4 --patience 10s A"))
+    if first.exit_code == 0 {
+      expect first.stdout == answer_a
+      expect_trace_is_a()
+    } else {
+      expect not first.stderr.contains("taken") and not first.stderr.contains("dropped")
+    }
+
+    start_worker()  // A fault may have killed the first.
+    expect analyze("--trace a --chunk 4 A") == CommandResult { stdout: answer_a }
+    expect_trace_is_a()
   })
 }

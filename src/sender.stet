@@ -52,6 +52,7 @@ pub unique type Sender {
   chunk_count: Size,  // In the recording.
   patience: Duration,
   link: Link? = none,
+  last_put: Text = "",
   // What the trace is known to have had. Only a DROP makes these go back.
   added: Size = 0,
   counted: Size = 0,
@@ -67,15 +68,37 @@ pub fn Sender.new(
   Sender { server, name, chunk_count, patience }
 }
 
+// A chunk that was counted before there were fingerprints gets `ERR exists` whatever is sent, so it
+// could be any recording's. If a trace has those, chunk 0 is one. No chunk of ours is empty, so an
+// empty copy has to be told that it differs.
+pub fn Sender.check_can_compare(edit self) {
+  @keep_trying((sender, _) => {
+    sender.check_status()
+    if sender.counted == 0 { return }
+    match sender.ask(protocol.put_message(sender.name, 0, [])) {
+      "ERR differs" => sender.link = none
+      "ERR exists" => fail Problem.taken
+      "OK" => fail Problem.dropped
+      reply => fail problem_with(reply)
+    }
+  })
+}
+
 // Returns once the trace has this chunk. Call it for each chunk in order, so that none is added
 // until all before it have been compared.
 pub fn Sender.send_chunk(edit self, number: Size, events: [Event]) {
+  previous = replace(edit @last_put, "")
   message = protocol.put_message(@name, number, events)
   @keep_trying((sender, is_retry) => {
     // While the server is full, this is how we see that chunks are being counted.
     if number == 0 or is_retry { sender.check_status() }
+
+    // While we waited, another recording may have taken the name, and reached the same length.
+    if is_retry and 0 < number and number == sender.added { sender.put(number - 1, previous) }
     sender.put(number, message)
   })
+
+  @last_put = message
 }
 
 pub fn Sender.wait_until_counted(edit self) {
