@@ -1,4 +1,5 @@
 // These tests run the real command, server and worker on simulated machines.
+import codec
 import runtime
 import tasks
 import server/scenarios {
@@ -414,5 +415,45 @@ test "whatever fails at either end, a run that succeeds is right, and a later on
     start_worker()  // A fault may have killed the first.
     expect analyze("--trace a --chunk 4 A") == CommandResult { stdout: answer_a }
     expect_trace_is_a()
+  })
+}
+
+// ## An earlier build's data
+
+// What the build before WORST left after counting `chunks_of_a[0]` and getting SIGTERM.
+fn write_earlier_data() {
+  hex = """
+    0a0a0a0a0a0a0a0a0a0a0a0a0a0a0a0a0a0a0a0a0a0a0a0a0a0a0a0a0a0a0a0a0a0a0a0a0a0a0a0a0a0a0a0a
+    0a0a31373432383237383637202332203139390a0a3137383834353431303020302052c104fa01c293f44161
+    83b416a48982a6000001c16c4ac2247c07c032a3c16c4ac2247c09c19a311ca06e784817c16c4ac21c770782
+    1aad7ae21950c3621001c16c4ac1f7fe582080a24f2790d156e4fb4a8e010f79b036f4dbe5b49369b8be15b3
+    f2de514b4b41e00a0a323138343231333439362031200a
+    """
+  scenarios.write_file("data/state_machine.0", "\n{"-".repeat(62)}\n")
+  scenarios.write_file(
+    "data/state_machine.1",
+    codec.from_hex(hex.replace("\n", "")) else panic("bad hex"),
+  )
+}
+
+test "a worst wait that an earlier build counted has no time until a longer one comes" {
+  with_server(() => {
+    send_sigterm()
+    write_earlier_data()
+    start([])
+    start_worker()
+    expect ask("STATUS a") == "OK done 1 of 1 inconsistencies 0\n"
+    expect analyze("--trace a --chunk 4 A")
+      == CommandResult { stdout: answer_a.replace("at 100.000010", "at unknown") }
+
+    if each(false, true) { start([]) }
+    known = "response 9 100000100000 100000400000\n"
+    expect ask("WORST a") == "OK\n{known}END\n"
+
+    longer =
+      "switch 100000800000 7 sleeping 0\nwakeup 100000900000 7\nswitch 100000950001 0 preempted 7\n"
+    expect put(3, longer) == "OK\n"
+    wait(5s)
+    expect ask("WORST a") == "OK\n{known}response 7 100000900000 100000950001\nEND\n"
   })
 }

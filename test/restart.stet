@@ -54,6 +54,13 @@ fn main() {
     }
 
     if client.read_line() != "END" { panic("too many tasks were shown") }
+    client.expect_reply("WORST wide\n", "OK")
+    for pid in reverse 1..=task_count {
+      line = client.read_line()
+      if line != "response {pid} {pid} {2 * pid}" { panic("task {pid}'s wait was shown as {line}") }
+    }
+
+    if client.read_line() != "END" { panic("too many waits were shown") }
     client.expect_reply(wakeups, "ERR exists")
     client.expect_reply(switches, "ERR exists")
     client.expect_reply(switches.replace("switch 2000000 ", "switch 2000001 "), "ERR differs")
