@@ -62,8 +62,9 @@ fn wait_for_memory(port: net.Port) {
   client.expect_reply("PUT t{count} 0\n{events}END\n", "ERR unavailable")
   child = start_analyze(port, ["recording"])
   _ = tasks.sleep(1s)
-  _worker = start_worker(port)
+  worker = start_worker(port)
   expect_answer(child, answer_for(2_000, 1))
+  _ = take worker
 }
 
 // Connections get half of the memory, at 1 MB each.
@@ -76,8 +77,9 @@ fn wait_for_a_connection(port: net.Port) {
   _ = tasks.sleep(1s)
   clients[0].expect_reply("STATUS d\n", "ERR no_trace")
   clients.clear()
-  _worker = start_worker(port)
+  worker = start_worker(port)
   expect_answer(child, answer_for(1, 1))
+  _ = take worker
 }
 
 // The file is larger than the command's memory, and only its first chunk fits in the server's
@@ -101,8 +103,9 @@ fn wait_for_the_backlog(port: net.Port) {
   second = start_analyze(port, arguments, "256M")
   _ = tasks.sleep(5s)
   client.expect_reply("STATUS d\n", "OK done 0 of 1 inconsistencies 0")
-  _worker = start_worker(port)
+  worker = start_worker(port)
   expect_answer(second, answer_for(300_000, 3))
+  _ = take worker
 }
 
 fn main() {
