@@ -1,5 +1,6 @@
 // Takes a kernel's recording through the server, and prints each task's worst wait.
 import io
+import net
 import settings
 import ./events { Nanos }
 import ./recording { Recording }
@@ -13,6 +14,9 @@ pub fn run(
   chunk_size: Size,
   patience: Duration,
 ) {
+  // The server hears nothing of a file that's refused.
+  claim before net.connect(_, _) { recording.check returned _ }
+
   checked = recording.check(file, chunk_size)
   var trace = Sender.new(server, name, checked.chunk_count(), patience)
   trace.check_can_compare()

@@ -46,10 +46,12 @@ pub type Histograms = Map<Pid, Histogram>
 pub fn merge(edit histograms: Histograms, responses: [Response]) {
   claim has_gained(old histograms, histograms, responses)
   claim has_summed_up(old histograms, histograms, responses)
+  claim has_timed_worst(old histograms, histograms, responses)
 
   for index, response in responses {
     invariant has_gained(old histograms, histograms, responses[..index])
     invariant has_summed_up(old histograms, histograms, responses[..index])
+    invariant has_timed_worst(old histograms, histograms, responses[..index])
 
     // A task's first wait is its worst, even if it took no time.
     histograms.get_or_insert(response.pid, Histogram { worst_woken_at: response.woken_at })
@@ -75,6 +77,25 @@ pub spec fn has_summed_up(before: Histograms, after: Histograms, responses: [Res
     after.has(pid) == (before.has(pid) or responses.any(each => each.pid == pid))
       and total_in(after, pid) == total_in(before, pid) + responses.count(each => each.pid == pid)
       and worst_in(after, pid) == max(worst_in(before, pid), longest(responses, pid))
+  }
+}
+
+// Whether each task's worst wait is one that was counted for it, and the earliest woken of that
+// length. Its time is unknown only if it was before, and no longer wait has come.
+pub spec fn has_timed_worst(before: Histograms, after: Histograms, responses: [Response]) -> Bool {
+  every pid: Pid {
+    worst = worst_in(after, pid)
+    is_as_long = before.has(pid) and worst_in(before, pid) == worst
+    match woken_in(after, pid) {
+      some(at) => ((is_as_long and woken_in(before, pid) == at) or any each in responses {
+        each.pid == pid and each.time() == worst and each.woken_at == at
+      })
+        and (every each in responses {
+          each.pid != pid or each.time() != worst or at <= each.woken_at
+        })
+        and if is_as_long { woken_in(before, pid) is some(earlier) and at <= earlier }
+      none => not after.has(pid) or (is_as_long and woken_in(before, pid) is none)
+    }
   }
 }
 

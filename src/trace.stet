@@ -347,6 +347,7 @@ pub spec fn has_recorded(before: Trace, after: Trace, report: Report) -> Bool {
     and after.states == report.ending
     and histogram.has_gained(before.histograms, after.histograms, report.responses)
     and histogram.has_summed_up(before.histograms, after.histograms, report.responses)
+    and histogram.has_timed_worst(before.histograms, after.histograms, report.responses)
     and after.inconsistencies == before.inconsistencies + report.inconsistencies
     and after.waiting.size == before.waiting.size - 1
     and after.fingerprints.size == before.fingerprints.size + 1
