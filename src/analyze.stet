@@ -25,8 +25,10 @@ pub fn run(
   summaries = trace.read_tasks()
 
   // The trace may have been dropped and replaced between any two requests. Comparing it all again
-  // shows that those results are this recording's.
+  // shows that those results are this recording's. That takes a while, so we then look for chunks
+  // that someone has added meanwhile.
   send_chunks(edit trace, checked)
+  trace.wait_until_counted()
 
   var answer = "events {checked.event_count} left_out {checked.left_out} "
     + "chunks {checked.chunk_count()} inconsistencies {trace.inconsistencies}\n"

@@ -3,8 +3,8 @@ import codec
 import runtime
 import tasks
 import server/scenarios {
-  CommandResult, HostProcess, close, checkpoint, listen_at, power_loss, wait, host, kill,
-  send_sigterm, start, write_bytes,
+  CommandResult, HostProcess, checkpoint, close, host, kill, listen_at, power_loss, send_sigterm,
+  start, wait, write_bytes,
 }
 import ./main
 
@@ -372,6 +372,38 @@ test "a trace whose first chunk can't be compared isn't taken for this file's" {
     expect write_bytes("stand-in", "OK done 1 of 1 inconsistencies 0\n", 2s).bytes()
       == "PUT a 0\nEND\n".bytes
     expect write_bytes("stand-in", "ERR exists\n", 2s).bytes().is_empty()
+    expect_failure(result_of(process, 1s), "name is taken")
+  })
+}
+
+test "a slow server is waited for, and a chunk that's added during the last comparison is noticed" {
+  with_server(() => {
+    listen_at("stand-in", 9000)
+    process =
+      host("desk").start_command("analyze --server server:9000 --trace a --chunk 4 --patience 3s A")
+    finished = "OK done 3 of 3 inconsistencies 0\n"
+    var turns: List<(Text, Text)> = [
+      ("STATUS a\n", "ERR no_trace\n"),
+      ("STATUS a\n", "ERR no_trace\n"),
+    ]
+    for number, events in chunks_of_a { turns.push(("PUT a {number}\n{events}END\n", "OK\n")) }
+
+    turns.push(("STATUS a\n", finished))
+    turns.push(("TASKS a\n", "OK\nEND\n"))
+    turns.push(("WORST a\n", "OK\nEND\n"))
+    turns.push(("STATUS a\n", finished))
+    for number, events in chunks_of_a {
+      turns.push(("PUT a {number}\n{events}END\n", "ERR exists\n"))
+    }
+
+    turns.push(("STATUS a\n", "OK done 3 of 4 inconsistencies 0\n"))
+    var received = write_bytes("stand-in", "", 2s)
+    for (request, reply) in turns {
+      expect received.bytes().utf8_lossy() == request
+      wait(1s)
+      received = write_bytes("stand-in", reply, 2s)
+    }
+
     expect_failure(result_of(process, 1s), "name is taken")
   })
 }

@@ -21,8 +21,7 @@ pub fn highest_in(bucket: Bucket) -> Nanos { Int.max_value() >> (63 - bucket) }
 pub type Histogram {
   pub readonly counts: Map<Bucket, Size> = Map(),  // Empty buckets are left out.
   pub readonly worst: Nanos = 0,
-  // When the worst wait began. It's none if an earlier build counted that wait, and didn't keep
-  // this.
+  // When the worst wait began. It's none if a build that didn't keep this counted that wait.
   pub readonly worst_woken_at: Nanos? = none,
 }
 

@@ -39,7 +39,10 @@ pub Problem is Shown {
       :taken => "the name is taken by a trace that isn't known to hold this file's first chunks"
       :dropped => "the trace was dropped"
       :unexpected(reply) => "the server said {reply}"
-      :gave_up(progress, setback) => "gave up with {progress.added} of {progress.chunk_count} chunks added and {progress.counted} counted: {setback}"
+      :gave_up(progress, setback) => {
+        Progress { chunk_count, added, counted } = progress
+        "gave up with {added} of {chunk_count} chunks added and {counted} counted: {setback}"
+      }
     }
   }
 }
@@ -52,7 +55,7 @@ pub unique type Sender {
   chunk_count: Size,  // In the recording.
   patience: Duration,
   link: Link? = none,
-  last_put: Text = "",
+  last_put: Text = "",  // The message for the chunk before the one that's being sent.
   // What the trace is known to have had. Only a DROP makes these go back.
   added: Size = 0,
   counted: Size = 0,
