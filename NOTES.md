@@ -1,7 +1,13 @@
 # Notes
 
 ## Open questions about the spec
-None.
+- **Should a `PUT` be able to say which trace it continues?** It only has the name, so `analyze`
+  can't see a `DROP` that comes between two of its requests. If the name is refilled to just the same
+  length, it may add to that other trace. If the `DROP` comes just before it compares chunk 0, it makes
+  the trace anew, which may then need dropping again. It exits with 1 in both cases. To narrow this,
+  it compares the previous chunk again after every setback, and it sends the whole file a second time
+  before it succeeds. A `PUT` that named the trace's serial number would close the gap and save that
+  second pass, but would add more to the protocol than `WORST`.
 
 ## Rules that must always hold
 1. No worker gets a chunk before the previous chunk's ending states are recorded, and it gets
@@ -50,7 +56,13 @@ None.
 - A connection is closed after ten silent minutes between requests, or one in the middle of a request.
 - The bundled worker never gives up. It reconnects after any failure, or two silent minutes from the
   server, and waits at most 5 s between attempts.
-- `analyze` sends nothing from a file that has an unreadable event, says that events were lost, or
-  leaves no events. It leaves out the events before the last `buffer started` line.
-- `analyze` adds nothing to a trace that holds anything but its file's first chunks. It stops if it
-  finds its trace dropped, or when `--patience` passes with no chunk added, compared or counted.
+- `analyze` refuses a file for a bad or lost event even among those that it would leave out.
+  `CPU:0 [LOST EVENTS]`, with no count, is a loss too.
+- A line with no `[CPU]` isn't an event's line, so it's skipped. Only a line's first 64 KB are read.
+- `analyze` ignores what's appended to its file after the check, and stops before sending a chunk
+  whose events have changed.
+- `analyze` says that the name is taken if the trace has a chunk that was counted before there were
+  fingerprints, since it can't tell whose that is.
+- `--patience` has to be more than 0s, and doesn't run while the file is being read. Comparing the
+  chunk before one that's being tried again doesn't renew it.
+- `analyze` connects again after 30 silent seconds, and waits at most 1 s between attempts.

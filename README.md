@@ -1,7 +1,8 @@
 # chunkd
 Measures scheduling latency in kernel traces. Engineers send a trace's wakeups, switches and exits
-to a server in numbered chunks. Workers replay them, and the server merges their response times into
-a histogram for each task, which can be queried while the run goes on.
+to a server in numbered chunks, which `analyze` does for a recording from ftrace or perf. Workers
+replay them, and the server merges their response times into a histogram for each task, which can be
+queried while the run goes on.
 
 A chunk is released only when the one before it has reported its ending task states, and those go
 with it. So one trace's chunks run in turn, and a pool of workers speeds up several traces. If a
@@ -39,6 +40,67 @@ sign-in, so anyone who can connect can read, drop or report on any trace. Listen
 
 Stop the server with SIGTERM before you upgrade it. After a kill or a crash, only the same build
 starts on its data. An earlier build can't read the data that this one saves.
+
+## Analyzing a recording
+Record as root, with ftrace:
+
+```bash
+cd /sys/kernel/tracing
+echo 0 > tracing_on
+echo mono > trace_clock
+echo 65536 > buffer_size_kb
+echo sched_waking sched_wakeup sched_wakeup_new sched_switch sched_process_exit > set_event
+echo 1 > tracing_on; sleep 10; echo 0 > tracing_on
+cat trace > ~/boot.txt
+```
+
+Or with perf:
+
+```bash
+perf record -a -e sched:sched_waking,sched:sched_wakeup,sched:sched_wakeup_new \
+  -e sched:sched_switch,sched:sched_process_exit -- sleep 10
+perf script --ns --show-lost-events > ~/boot.txt
+```
+
+Without `--show-lost-events`, perf's text doesn't show that events were lost. Then, with a server and
+a worker running:
+
+```
+$ tmp/main analyze --server 127.0.0.1:7400 --trace monday ~/boot.txt
+events 9 left_out 0 chunks 1 inconsistencies 0
+task 9 count 1 worst 300000 at 100.000100 kworker/0:1
+task 7 count 2 worst 50000 at 100.000010 Web Content
+```
+
+Each task has its pid, how many waits were measured, the worst in nanoseconds, when that one's wakeup
+came, and its last name, with `?` for each byte that isn't printable ASCII. Search the file for the
+time to find the spike. It's `unknown` for a task that `WORST` leaves out. Bad options exit with 2.
+Any other failure exits with 1, and prints only its reason, on standard error.
+
+**Reading.** The five events above are read, and other lines are skipped, as are wakeups and exits of
+pid 0. A `prev_state` of `R` or `R+` is preempted, `X` or `Z` is dead, and any other is sleeping. The
+events before the last `##### CPU 3 buffer started ####` are left out, since others among them were
+overwritten. Before anything is sent, a file is refused if one of the five can't be read, a line says
+that events were lost, or no events are left.
+
+**Sending.** `--chunk` sets how many events go in a chunk, from 1 to 1,000,000, and is 100,000 by
+default. Run the same command again to carry on where it stopped. If the trace holds anything but
+this file's first chunks, nothing is added, and the name is said to be taken. It tries again while
+the server is full, unavailable, busy or away, and waits until every chunk is counted. It stops if it
+finds its trace dropped, or when `--patience`, by default 60s, passes with no chunk added, compared
+or counted.
+
+**Limits.**
+- The fields have to be as the kernel writes them, as in `comm=sshd pid=7 prio=120`. A perf whose
+  plugin shortens them to `sshd:7 [120]` makes a file that's refused.
+- A task's name may have 15 bytes, and a pid is at most 4,194,304. A time is in seconds, with up to
+  nine decimals, and at most 9223372036.854775807. So don't use a trace clock that counts cycles.
+- The file has to be a plain one, and not a pipe. It's read three times: to check it, to send it, and
+  to compare the trace with it once the results are in.
+- It can be of any size. The command keeps two chunks, each task's name and results, and 32 bytes for
+  each chunk. Sending 12.6 million events took 15 s and 15 MB for 1,000 tasks, and 48 s and 730 MB
+  for four million tasks in chunks of a million.
+- A chunk has to fit in the server's memory. If it gives up on `ERR unavailable`, try smaller ones.
 
 ## The protocol
 It's lines of text over TCP. A message with a body ends with the line `END`. Times are nanoseconds.
@@ -122,6 +184,8 @@ src/histogram.stet):
   released with the states that the last report gave.
 - Only one report is taken for a chunk. It adds each response once, to its own task's bucket, count
   and worst time, and adds its inconsistencies. Only that, or dropping the trace, changes the results.
+- A task's worst wait, as it's kept for `WORST`, was counted for that task, is as long as its worst
+  time, and was woken earliest of those that long. It has no time only if an earlier build counted it.
 - A true report on a chunk that's ready is never refused. Any report that's taken leaves the
   state of every task that its chunk doesn't name as it was.
 - Once a trace is dropped, its chunks are never released or counted, even if its name is used again.
@@ -145,6 +209,9 @@ About queries and leases (src/state.stet, src/queries.stet and src/dispatch.stet
   that list, every chunk in it is put on offer, unless a worker's lease on it is still running. A
   lease is never extended. Ending a worker's current lease puts its chunk back on offer.
 
+About `analyze` (src/analyze.stet), only that it doesn't connect to the server until the check of
+its whole file has passed.
+
 The proofs stop at those functions. Each is about a call that returns, so they don't rule out a
 crash in the server, or its running out of memory. A full disk or memory turns a chunk or a report
 away before it reaches a command.
@@ -153,6 +220,10 @@ away before it reaches a command.
 - The connections and the bundled worker: that they read and write the protocol faithfully, pass the
   right chunk and report to the proved functions, and sort and word the answers. A generated test
   compares the real server and worker with one replay of each whole trace.
+- How `analyze` reads a file, and that a task's name never changes how a line is read, which is tried
+  with generated names in six layouts. The tests' recordings are written by hand or generated.
+- That a successful `analyze` leaves just the recording's events in its trace, with simulated crashes
+  and with other senders. Its retries, its patience and its answer.
 - That the dispatcher is kept up to date and waiting workers are woken, so that a lost chunk really
   is issued again, and the order in which workers and traces take turns.
 - Which `ERR` a refusal gets, except `exists`, `differs`, and `no_trace` for a dropped trace's chunk.
@@ -169,3 +240,6 @@ The server doesn't replay chunks itself. If you write your own worker, the serve
 report that no time is negative and that only the chunk's tasks are touched, and trusts the rest.
 When it loads a snapshot, it checks each trace's serial number, and that no trace, task state or
 histogram comes twice.
+
+`analyze` checks each chunk against the file as it first read it, before sending it. It has the server
+compare every chunk again before it prints anything.
