@@ -1,13 +1,17 @@
 # Notes
 
 ## Open questions about the spec
-- **Should a `PUT` be able to say which trace it continues?** It only has the name, so `analyze`
-  can't see a `DROP` that comes between two of its requests. If the name is refilled to just the same
-  length, it may add to that other trace. If the `DROP` comes just before it compares chunk 0, it makes
-  the trace anew, which may then need dropping again. It exits with 1 in both cases. To narrow this,
-  it compares the previous chunk again after every setback, and it sends the whole file a second time
-  before it succeeds. A `PUT` that named the trace's serial number would close the gap and save that
-  second pass, but would add more to the protocol than `WORST`.
+- **Should `--allow-lost` measure a wait that spans a loss?** Its ticket has the events on both sides
+  analyzed as one trace, but that clashes with rule 5. The task's real switch-in may be among the lost
+  events, and then a wait of microseconds would show as a stall that lasts until some later one. So
+  rule 5 is kept, and that wait's wakeups from before the loss are left out. The price is that a real
+  stall isn't measured either, if a loss falls inside it. Refusing such a file would leave nothing
+  out, but a busy machine nearly always has a task waiting.
+- **Should a loss also cast doubt on the waits that end just before its line?** A CPU's loss is only
+  written once that CPU can record again, so other CPUs' events from that gap come before the line.
+  The loss is taken to be where its line is. So a task that ran unseen in the gap, and then on another
+  CPU before the line, can show a wait that's too long by up to the gap's length. Ruling that out would
+  discard every CPU's waits for the whole gap, though nearly all of them are right.
 
 ## Rules that must always hold
 1. No worker gets a chunk before the previous chunk's ending states are recorded, and it gets
@@ -24,10 +28,13 @@
    data.
 9. A restart changes no trace's states, waiting chunks or results, however large it is.
 10. When `analyze` succeeds, the trace holds just the recording's events, once each and in order,
-    however often either end was stopped.
+    however often either end was stopped. That's apart from those it counts in `left_out`.
 11. A task's name never changes how a line of a recording is read.
 12. `WORST` gives a wait that was really counted for that task, as long as its worst in `TASKS`, also
     after a restart.
+13. `analyze` accepts a file that lost events only with `--allow-lost`, and no wait that it has
+    measured then spans a line that says so.
+14. If a file lost no events, `--allow-lost` changes nothing but the answer's `losses 0`.
 
 ## Other rules
 - Every task starts unknown, so a switch to one that hasn't been seen is an inconsistency. A real
@@ -56,8 +63,12 @@
 - A connection is closed after ten silent minutes between requests, or one in the middle of a request.
 - The bundled worker never gives up. It reconnects after any failure, or two silent minutes from the
   server, and waits at most 5 s between attempts.
-- `analyze` refuses a file for a bad or lost event even among those that it would leave out.
-  `CPU:0 [LOST EVENTS]`, with no count, is a loss too.
+- `analyze` refuses a file for a bad event even among those that it would leave out, and so it does
+  for a loss, without `--allow-lost`. `CPU:0 [LOST EVENTS]`, with no count, is a loss too.
+- A loss on any CPU counts against every task's wait. A wakeup is left out only if its wait would
+  otherwise be measured, and tasks keep their other states across a loss.
+- If a file has grown since an earlier run, so that a wait now ends beyond a loss, its chunks differ
+  from those that were sent, and the name is said to be taken.
 - A line with no `[CPU]` isn't an event's line, so it's skipped. Only a line's first 64 KB are read.
 - `analyze` ignores what's appended to its file after the check, and stops before sending a chunk
   whose events have changed.

@@ -101,6 +101,9 @@ or counted.
   each chunk. Sending 12.6 million events took 15 s and 15 MB for 1,000 tasks, and 48 s and 730 MB
   for four million tasks in chunks of a million.
 - A chunk has to fit in the server's memory. If it gives up on `ERR unavailable`, try smaller ones.
+- Don't drop a trace while it's being sent. A `PUT` has only the trace's name, so `analyze` may make
+  the trace anew, or add to another that has taken the name and reached just the same length. It then
+  exits with 1, and that trace may need dropping again.
 
 ## The protocol
 It's lines of text over TCP. A message with a body ends with the line `END`. Times are nanoseconds.
