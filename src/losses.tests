@@ -1,0 +1,107 @@
+import ./events { Action, Departure }
+import ./protocol
+import ./replay { Response }
+
+fn kept_of(events: [Event], losses: [Size]) -> List<Event> {
+  var search = Search.new(copy losses), kept = List<Event>()
+  for event in events { search.add(event) }
+
+  for position, event in events {
+    if not search.doubts.covers(position, event) { kept.push(event) }
+  }
+
+  kept
+}
+
+// The times of the events that are left out.
+fn left_out(lines: [Str]) -> List<Int> {
+  var recorded = List<Event>(), losses = List<Size>()
+  for line in lines {
+    if line == "lost" {
+      losses.push(recorded.size)
+    } else {
+      recorded.push(protocol.parse_event(line) else panic("a bad event"))
+    }
+  }
+
+  kept = kept_of(recorded, losses)
+  recorded.filter(event => not kept.has(event)).map(event => Int(event.time))
+}
+
+const switch_in = "switch 50 0 preempted 7"
+
+test "a wait that spans a loss loses each of its wakeups from before the last one" {
+  expect left_out(["wakeup 1 7", "lost", switch_in]) == [1]
+  expect left_out(["wakeup 50 7", "lost", switch_in]) == [50]
+  expect left_out(["wakeup 1 7", "wakeup 2 8", "wakeup 3 7", "lost", "lost", switch_in]) == [1, 3]
+  expect left_out(["wakeup 1 7", "lost", "wakeup 2 7", "lost", "wakeup 3 7", switch_in]) == [1, 2]
+}
+
+test "nothing is left out unless it would be measured across a loss" {
+  expect left_out(["lost", "wakeup 1 7", switch_in, "lost"]) == []
+  expect left_out(["wakeup 1 7", "lost"]) == []
+  expect left_out(["wakeup 1 7", "lost", "exit 2 7", "wakeup 3 7", switch_in]) == []
+  expect left_out(["wakeup 51 7", "lost", switch_in]) == []
+  expect left_out(["switch 1 7 preempted 0", "wakeup 2 7", "lost", switch_in]) == []
+}
+
+// ## Recordings that miss parts of what happened
+
+type FewPids = Int where 1 <= it <= 2
+type Deed = wake | run | leave(Departure) | exit
+data Step { pid: FewPids, deed: Deed, is_lost: Bool }
+
+fn action_of(step: Step) -> Action {
+  match step.deed {
+    :wake => :wakeup(step.pid)
+    :run => :switch(none, :preempted, step.pid)
+    :leave(departure) => :switch(step.pid, departure, none)
+    :exit => :exit(step.pid)
+  }
+}
+
+// Each step happens at the time of its index.
+fn expect_only_true_waits(steps: [Step]) {
+  var recorded = List<Event>(), losses = List<Size>()
+  for time, step in steps {
+    if step.is_lost {
+      losses.push(recorded.size)
+    } else {
+      recorded.push(Event { time, action: action_of(step) })
+    }
+  }
+
+  whole = replay.replay(Map(), recorded)
+  report = replay.replay(Map(), kept_of(recorded, losses))
+  expect report.ending == whole.ending
+
+  // No task is said to have waited while it ran, even if the recording missed that.
+  for wait in report.responses {
+    during = steps[wait.woken_at..wait.running_at]
+    expect not during.any(step => step.pid == wait.pid and step.deed is :run)
+  }
+
+  // Each wait is measured from its first wakeup that has no loss after it, if there is one.
+  expect report.responses == whole.responses.filter_map(wait => {
+    during = steps[wait.woken_at..wait.running_at]
+    intact = if during.find_last_where(step => step.is_lost) is some(at) { at + 1 } else { 0 }
+    wakeup = try during[intact..].find(Step { pid: wait.pid, deed: :wake, is_lost: false })
+    Response { ..wait, woken_at: wait.woken_at + intact + wakeup }
+  })
+}
+
+test "only true waits are measured, and all that no loss falls in" (steps: List<Step>) {
+  expect_only_true_waits(steps)
+}
+
+test "so it is for one task, in every order of eight steps" {
+  choices = [
+    Step { pid: 1, deed: :wake, is_lost: false },
+    Step { pid: 1, deed: :run, is_lost: false },
+    Step { pid: 1, deed: :leave(:sleeping), is_lost: false },
+    Step { pid: 1, deed: :run, is_lost: true },
+  ]
+  for code in 0..4.pow(8) {
+    expect_only_true_waits(List.filled_by(8, index => choices[code / 4.pow(index) % 4]))
+  }
+}
