@@ -39,7 +39,7 @@ pub fn check(path: Path, chunk_size: Size) -> Recording {
   file = io.open(path)
   if file.stat().kind is not :file { fail Problem.not_a_file }
 
-  var reader = file.reader(), hasher = Hasher.new(), line_number = 0
+  var reader = file.reader(), tally = Tally { chunk_size }, line_number = 0
   var recording = Recording { file, chunk_size }
   while reader.fill(max_line_start) > 0 {
     line_number += 1
@@ -47,17 +47,12 @@ pub fn check(path: Path, chunk_size: Size) -> Recording {
       :event(event, first, second) => {
         recording.keep_name(first)
         if second is some(naming) { recording.keep_name(naming) }
-        hasher.add(event)
-        recording.event_count += 1
-        if recording.event_count % chunk_size == 0 {
-          recording.fingerprints.push(replace(edit hasher, Hasher.new()).fingerprint())
-        }
+        tally.add(event)
       }
       :buffer_started => {
         recording.start = reader.position()
-        recording.left_out += replace(edit recording.event_count, 0)
-        recording.fingerprints.clear()
-        hasher = Hasher.new()
+        recording.left_out += tally.event_count
+        tally = Tally { chunk_size }
       }
       :unreadable => fail Problem.unreadable(line_number)
       :lost => fail Problem.lost(line_number)
@@ -67,9 +62,31 @@ pub fn check(path: Path, chunk_size: Size) -> Recording {
     skip_line(edit reader)
   }
 
-  if recording.event_count == 0 { fail Problem.no_events }
-  if recording.event_count % chunk_size != 0 { recording.fingerprints.push(hasher.fingerprint()) }
+  if tally.event_count == 0 { fail Problem.no_events }
+  recording.set_chunks(tally)
   recording
+}
+
+// Counts events, and fingerprints each chunk that they fill.
+type Tally {
+  chunk_size: Size,
+  event_count: Size = 0,
+  fingerprints: List<Fingerprint> = [],
+  hasher: Hasher = Hasher.new(),
+}
+
+fn Tally.add(edit self, event: Event) {
+  @hasher.add(event)
+  @event_count += 1
+  if @event_count % @chunk_size == 0 {
+    @fingerprints.push(replace(edit @hasher, Hasher.new()).fingerprint())
+  }
+}
+
+fn Recording.set_chunks(edit self, take tally: Tally) {
+  @event_count = tally.event_count
+  @fingerprints = tally.fingerprints
+  if @event_count % @chunk_size != 0 { @fingerprints.push(tally.hasher.fingerprint()) }
 }
 
 fn Recording.keep_name(edit self, naming: Naming) {
