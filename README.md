@@ -81,7 +81,16 @@ Any other failure exits with 1, and prints only its reason, on standard error.
 pid 0. A `prev_state` of `R` or `R+` is preempted, `X` or `Z` is dead, and any other is sleeping. The
 events before the last `##### CPU 3 buffer started ####` are left out, since others among them were
 overwritten. Before anything is sent, a file is refused if one of the five can't be read, a line says
-that events were lost, or no events are left.
+that events were lost and there's no `--allow-lost`, or no events are left.
+
+**Lost events.** With `--allow-lost`, the events before and after a line that says that some were lost
+are analyzed as one trace. The answer's first line then ends with `losses N`, which counts all such
+lines in the file, and may be 0. Unless it is, the recording is incomplete, and may hide a worse wait.
+
+No wait is measured across such a line, since the task may have run during the loss. That wait's
+wakeups from before the line are left out, and counted in `left_out`. If the task is woken again after
+the line, it's measured from there. Otherwise its switch-in is an inconsistency, and `INCONSISTENCIES`
+gives its time, so that you can look at it in the file.
 
 **Sending.** `--chunk` sets how many events go in a chunk, from 1 to 1,000,000, and is 100,000 by
 default. Run the same command again to carry on where it stopped. If the trace holds anything but
@@ -100,6 +109,9 @@ or counted.
 - It can be of any size. The command keeps two chunks, each task's name and results, and 32 bytes for
   each chunk. Sending 12.6 million events took 15 s and 15 MB for 1,000 tasks, and 48 s and 730 MB
   for four million tasks in chunks of a million.
+- A loss is taken to be where its line is, but a CPU only writes that once it can record again. If a
+  task ran unseen in that gap, and then on another CPU before the line, its wait can be too long by up
+  to the gap's length. So check a worst wait that ends shortly before a loss.
 - A chunk has to fit in the server's memory. If it gives up on `ERR unavailable`, try smaller ones.
 - Don't drop a trace while it's being sent. A `PUT` has only the trace's name, so `analyze` may make
   the trace anew, or add to another that has taken the name and reached just the same length. It then
@@ -225,6 +237,9 @@ away before it reaches a command.
   compares the real server and worker with one replay of each whole trace.
 - How `analyze` reads a file, and that a task's name never changes how a line is read, which is tried
   with generated names in six layouts. The tests' recordings are written by hand or generated.
+- That `--allow-lost` counts every loss, measures no wait across one, and keeps every other wait. That's
+  tried on generated histories with parts taken out. The proofs about response times only cover the
+  events that are sent.
 - That a successful `analyze` leaves just the recording's events in its trace, with simulated crashes
   and with other senders. Its retries, its patience and its answer.
 - That the dispatcher is kept up to date and waiting workers are woken, so that a lost chunk really

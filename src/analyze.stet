@@ -13,11 +13,12 @@ pub fn run(
   file: Path,
   chunk_size: Size,
   patience: Duration,
+  allow_lost: Bool,
 ) {
   // The server hears nothing of a file that's refused.
   claim before net.connect(_, _) { recording.check returned _ }
 
-  checked = recording.check(file, chunk_size)
+  checked = recording.check(file, chunk_size, allow_lost)
   var trace = Sender.new(server, name, checked.chunk_count(), patience)
   trace.check_can_compare()
   send_chunks(edit trace, checked)
@@ -31,7 +32,9 @@ pub fn run(
   trace.wait_until_counted()
 
   var answer = "events {checked.event_count} left_out {checked.left_out} "
-    + "chunks {checked.chunk_count()} inconsistencies {trace.inconsistencies}\n"
+    + "chunks {checked.chunk_count()} inconsistencies {trace.inconsistencies}"
+  if allow_lost { answer.add(" losses {checked.loss_count}") }
+  answer.add("\n")
   for task in summaries {
     task_name = printable(checked.name_of(task.pid) else fail sender.Problem.taken)
     at = if task.worst_woken_at is some(time) { seconds_text(time) } else { "unknown" }

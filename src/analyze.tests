@@ -188,6 +188,141 @@ test "a trace is carried on only if it holds just the file's first chunks" {
   })
 }
 
+// ## Lost events
+
+// From ftrace.
+const file_e: List<Text> = [
+  "# tracer: nop",
+  "          <idle>-0       [000] d.h3.   200.000010: sched_wakeup: comm=sshd pid=7 prio=120 target_cpu=000",
+  "          <idle>-0       [000] d..2.   200.000040: sched_switch: prev_comm=swapper/0 prev_pid=0 prev_prio=120 prev_state=R ==> next_comm=sshd next_pid=7 next_prio=120",
+  "            sshd-7       [000] d..2.   200.000100: sched_switch: prev_comm=sshd prev_pid=7 prev_prio=120 prev_state=S ==> next_comm=swapper/0 next_pid=0 next_prio=120",
+  "CPU:0 [LOST 31 EVENTS]",
+  "          <idle>-0       [000] d.h3.   201.000000: sched_wakeup: comm=cron pid=9 prio=120 target_cpu=000",
+  "          <idle>-0       [000] d..2.   201.000200: sched_switch: prev_comm=swapper/0 prev_pid=0 prev_prio=120 prev_state=R ==> next_comm=cron next_pid=9 next_prio=120",
+  "            cron-9       [000] d..3.   201.000300: sched_wakeup: comm=sshd pid=7 prio=120 target_cpu=000",
+  "            cron-9       [000] d..2.   201.000310: sched_switch: prev_comm=cron prev_pid=9 prev_prio=120 prev_state=S ==> next_comm=sshd next_pid=7 next_prio=120",
+]
+
+const tasks_of_e = "task 9 count 1 worst 200000 at 201.000000 cron\n"
+  + "task 7 count 2 worst 30000 at 200.000010 sshd\n"
+
+// From `perf script --ns --show-lost-events`.
+const file_f: List<Text> = [
+  "         swapper     0 [002] 77.000000100: sched:sched_waking: comm=nginx pid=42 prio=120 target_cpu=002",
+  "         swapper     0 [002] 77.000000350: sched:sched_switch: prev_comm=swapper/2 prev_pid=0 prev_prio=120 prev_state=R ==> next_comm=nginx next_pid=42 next_prio=120",
+  "           nginx    42 [002] 77.000005000: sched:sched_switch: prev_comm=nginx prev_pid=42 prev_prio=120 prev_state=S ==> next_comm=swapper/2 next_pid=0 next_prio=120",
+  "         swapper     0 [002] 77.500000000: PERF_RECORD_LOST lost 1200",
+  "         swapper     0 [002] 77.500000101: sched:sched_waking: comm=nginx pid=42 prio=120 target_cpu=002",
+  "         swapper     0 [002] 77.500001001: sched:sched_switch: prev_comm=swapper/2 prev_pid=0 prev_prio=120 prev_state=R ==> next_comm=nginx next_pid=42 next_prio=120",
+]
+
+fn e_with(line: Text, after: Size) -> Text { text_of(file_e[..after] + [line] + file_e[after..]) }
+
+test "a file that lost events is analyzed only with --allow-lost, also after a restart" {
+  with_server(() => {
+    start_worker()
+    refused = analyze_text("--trace f", text_of(file_e))
+    expect_failure(refused, "line 5 ")
+    expect refused.stderr.contains("--allow-lost")
+    expect ask("STATUS f") == "ERR no_trace\n"
+
+    for _ in 0..2 {
+      expect analyze_text("--trace f --chunk 4 --allow-lost", text_of(file_e)) == CommandResult {
+        stdout: "events 7 left_out 0 chunks 2 inconsistencies 0 losses 1\n{tasks_of_e}",
+      }
+
+      expect ask("STATUS f") == "OK done 2 of 2 inconsistencies 0\n"
+      expect ask("WORST f")
+        == "OK\nresponse 9 201000000000 201000200000\nresponse 7 200000010000 200000040000\nEND\n"
+      kill()
+      start([])
+    }
+  })
+}
+
+test "each form of loss is counted, even before a buffer's start" {
+  with_server(() => {
+    start_worker()
+    (text, answer) = each<(Text, Text)>(
+      (
+        text_of(file_f),
+        "events 5 left_out 0 chunks 1 inconsistencies 0 losses 1\n"
+          + "task 42 count 2 worst 900 at 77.500000101 nginx\n",
+      ),
+      (
+        e_with("CPU:0 [LOST EVENTS]", after: 5),
+        "events 7 left_out 0 chunks 1 inconsistencies 0 losses 2\n{tasks_of_e}",
+      ),
+      (
+        e_with("##### CPU 1 buffer started ####", after: 5),
+        "events 4 left_out 3 chunks 1 inconsistencies 0 losses 1\n"
+          + "task 9 count 1 worst 200000 at 201.000000 cron\n"
+          + "task 7 count 1 worst 10000 at 201.000300 sshd\n",
+      ),
+    )
+    expect analyze_text("--trace g --allow-lost", text) == CommandResult { stdout: answer }
+  })
+}
+
+test "--allow-lost only adds `losses 0` if nothing was lost" {
+  with_server(() => {
+    start_worker()
+    text = text_of(file_e[..4] + file_e[5..])
+    totals = "events 7 left_out 0 chunks 1 inconsistencies 0"
+    expect analyze_text("--trace i", text) == CommandResult { stdout: "{totals}\n{tasks_of_e}" }
+    expect analyze_text("--trace i --allow-lost", text)
+      == CommandResult { stdout: "{totals} losses 0\n{tasks_of_e}" }
+  })
+}
+
+test "--allow-lost still refuses an event that can't be read, and a file with no events" {
+  with_server(() => {
+    (text, reason) = each<(Text, Str)>(
+      (text_of(file_e).trim_suffix(" next_prio=120\n"), "line 9 "),
+      (text_of(file_e[4..5]), "no events"),
+    )
+    expect_failure(analyze_text("--trace k --allow-lost", text), reason)
+    expect ask("STATUS k") == "ERR no_trace\n"
+  })
+}
+
+test "--allow-lost takes no value, and is in the help" {
+  with_server(() => {
+    expect analyze("--trace k --allow-lost=yes A").exit_code == 2
+    expect analyze("--help").stdout.contains("--allow-lost  ")
+  })
+}
+
+// sshd ran after 30 microseconds, but that was lost, as were its sleep and its next wakeup.
+test "a switch-in that was lost doesn't become a stall, and a later run carries on" {
+  with_server(() => {
+    text = text_of(file_e[..2] + file_e[4..7] + file_e[8..])
+    options = "--trace l --chunk 2 --patience 5s --allow-lost"
+    expect_failure(analyze_text(options, text), "2 of 2 chunks added and 0 counted")
+
+    start_worker()
+    expect analyze_text(options, text) == CommandResult {
+      stdout: "events 3 left_out 1 chunks 2 inconsistencies 1 losses 1\n"
+        + "task 9 count 1 worst 200000 at 201.000000 cron\n",
+    }
+
+    expect ask("WORST l") == "OK\nresponse 9 201000000000 201000200000\nEND\n"
+    expect ask("INCONSISTENCIES l") == "OK\ninconsistency 7 201000310000 unknown\nEND\n"
+  })
+}
+
+test "a task that's woken on both sides of a loss is measured from the later wakeup" {
+  with_server(() => {
+    start_worker()
+    expect analyze_text("--trace m --allow-lost", text_of(file_e[..2] + file_e[4..]))
+      == CommandResult {
+        stdout: "events 4 left_out 1 chunks 1 inconsistencies 0 losses 1\n"
+          + "task 9 count 1 worst 200000 at 201.000000 cron\n"
+          + "task 7 count 1 worst 10000 at 201.000300 sshd\n",
+      }
+  })
+}
+
 // ## Trying again
 
 fn start_analyze(arguments: Str) -> HostProcess {

@@ -4,6 +4,7 @@ import io
 import ./events { Event, Pid }
 import ./fingerprint { Fingerprint, Hasher }
 import ./kernel_text { Line, Naming }
+import ./losses { Doubts, Search }
 
 // An event's fields end long before this. The rest of a longer line isn't kept.
 const max_line_start = 64 << 10
@@ -15,7 +16,7 @@ pub Problem is Shown {
     match self {
       :not_a_file => "the recording is read more than once, so it has to be a plain file"
       :unreadable(line) => "line {line} has an event that can't be read"
-      :lost(line) => "line {line} says that events were lost"
+      :lost(line) => "line {line} says that events were lost; use --allow-lost to go on past it"
       :no_events => "the file has no events to analyze"
       :changed => "the file changed after it was checked"
     }
@@ -25,22 +26,24 @@ pub Problem is Shown {
 pub type Recording {
   file: io.File,
   chunk_size: Size,
-  start: Size = 0,  // The events before this offset are left out.
+  start: Size = 0,                // The events before this offset are left out.
+  doubts: Doubts = Doubts.new(),  // So are these wakeups.
   pub readonly left_out: Size = 0,
+  pub readonly loss_count: Size = 0,
   pub readonly event_count: Size = 0,
   fingerprints: List<Fingerprint> = [],  // Of each chunk, as it was when the file was checked.
   names: Map<Pid, List<u8>> = Map(),
 }
 
 // Reads the whole file, and fails if it isn't fit to be analyzed.
-pub fn check(path: Path, chunk_size: Size) -> Recording {
+pub fn check(path: Path, chunk_size: Size, allow_lost: Bool) -> Recording {
   require chunk_size > 0
 
   file = io.open(path)
   if file.stat().kind is not :file { fail Problem.not_a_file }
 
   var reader = file.reader(), tally = Tally { chunk_size }, line_number = 0
-  var recording = Recording { file, chunk_size }
+  var recording = Recording { file, chunk_size }, loss_positions = List<Size>()
   while reader.fill(max_line_start) > 0 {
     line_number += 1
     match next_line(reader) {
@@ -53,9 +56,14 @@ pub fn check(path: Path, chunk_size: Size) -> Recording {
         recording.start = reader.position()
         recording.left_out += tally.event_count
         tally = Tally { chunk_size }
+        loss_positions.clear()
       }
       :unreadable => fail Problem.unreadable(line_number)
-      :lost => fail Problem.lost(line_number)
+      :lost => {
+        if not allow_lost { fail Problem.lost(line_number) }
+        recording.loss_count += 1
+        loss_positions.push(tally.event_count)
+      }
       :other => {}
     }
 
@@ -64,7 +72,30 @@ pub fn check(path: Path, chunk_size: Size) -> Recording {
 
   if tally.event_count == 0 { fail Problem.no_events }
   recording.set_chunks(tally)
+  if not loss_positions.is_empty() { recording.leave_out(recording.find_doubts(loss_positions)) }
   recording
+}
+
+fn Recording.find_doubts(self, take loss_positions: List<Size>) -> Doubts {
+  var search = Search.new(loss_positions)
+  @each_chunk((_, events) => for event in events { search.add(event) })
+  search.doubts
+}
+
+// Cuts the chunks again, without the wakeups that are in doubt.
+fn Recording.leave_out(edit self, take doubts: Doubts) {
+  if doubts.is_empty() { return }
+
+  var tally = Tally { chunk_size: @chunk_size }
+  @each_chunk(
+    (number, events) => for index, event in events {
+      if not doubts.covers(number * @chunk_size + index, event) { tally.add(event) }
+    }
+  )
+
+  @doubts = doubts
+  @left_out += @event_count - tally.event_count
+  @set_chunks(tally)
 }
 
 // Counts events, and fingerprints each chunk that they fill.
@@ -103,12 +134,16 @@ pub fn Recording.name_of(self, pid: Pid) -> [u8]? { (try @names.get(pid))[..] }
 
 // Passes on each chunk's number and events, in order. It fails before one that has changed.
 pub fn Recording.each_chunk<E>(self, handle: fn(Size, [Event]) fails E) {
-  var reader = @file.reader(at: @start), events = List<Event>()
+  var reader = @file.reader(at: @start), events = List<Event>(), position = 0
   for number, checked in @fingerprints {
     size = min(@chunk_size, @event_count - number * @chunk_size)
     events.clear()
     while events.size < size and reader.fill(max_line_start) > 0 {
-      if next_line(reader) is :event(event, _, _) { events.push(event) }
+      if next_line(reader) is :event(event, _, _) {
+        if not @doubts.covers(position, event) { events.push(event) }
+        position += 1
+      }
+
       skip_line(edit reader)
     }
 

@@ -8,9 +8,9 @@ fn wakeup_line(second: Int, name: Str = "sshd") -> Text {
   "bash-5 [000] d..3. {second}.000000: sched_wakeup: comm={name} pid=7 prio=120\n"
 }
 
-fn checked(text: Str, chunk_size: Size = 2) -> Recording {
+fn checked(text: Str, chunk_size: Size = 2, allow_lost: Bool = false) -> Recording {
   io.save("recording", text)
-  check("recording", chunk_size)
+  check("recording", chunk_size, allow_lost)
 }
 
 // The second that each event of each chunk came in.
@@ -95,4 +95,68 @@ test "only the events that were checked are passed on" {
   }
 
   expect recording.each_chunk((number, _) => { expect number == 0 }) fails Problem.changed
+}
+
+// ## Lost events
+
+const loss = "CPU:0 [LOST 31 EVENTS]\n"
+
+// Task 7 runs, and goes back to sleep.
+fn run_lines(second: Int) -> Text {
+  start = "a-1 [000] {second}.000000: sched_switch: prev_comm=a"
+  "{start} prev_pid=0 prev_prio=1 prev_state=R ==> next_comm=a next_pid=7 next_prio=1\n"
+    + "{start} prev_pid=7 prev_prio=1 prev_state=S ==> next_comm=a next_pid=0 next_prio=1\n"
+}
+
+type LossyRow = wakeup | run | loss | restart
+
+// Each row's second is its index. A wakeup is left out if a loss comes between it and the next run.
+fn seconds_kept(rows: [LossyRow]) -> List<Int> {
+  var kept = List<Int>()
+  for index, row in rows {
+    later = rows[index..]
+    match row {
+      :wakeup if later.find(:run) is some(run) and later[..run].has(:loss) => {}
+      :wakeup => kept.push(index)
+      :run => kept.extend([index, index])
+      :loss => {}
+      :restart => kept.clear()
+    }
+  }
+
+  kept
+}
+
+test "every loss is counted, and refuses the file unless that's allowed" (
+  rows: List<LossyRow>,
+  chunk_size: SmallSize,
+  allow_lost: Bool,
+) {
+  var text = ""
+  for index, row in rows {
+    if row is :loss and not allow_lost {
+      first_loss = Problem.lost(text.count("\n") + 1)
+      expect checked(text + loss + run_lines(index)) fails Problem(found) and found == first_loss
+      return
+    }
+
+    text.add(match row {
+      :wakeup => wakeup_line(index)
+      :run => run_lines(index)
+      :loss => loss
+      :restart => restart
+    })
+  }
+
+  kept = seconds_kept(rows)
+  if kept.is_empty() {
+    expect checked(text, chunk_size, allow_lost) fails Problem.no_events
+    return
+  }
+
+  recording = checked(text, chunk_size, allow_lost)
+  expect seconds_in(recording) == kept.chunks(chunk_size).map(chunk => copy chunk)
+  expect recording.event_count == kept.size
+  expect recording.left_out == text.count("sched_") - kept.size
+  expect recording.loss_count == rows.count(row => row is :loss)
 }
