@@ -105,10 +105,12 @@ or counted.
 - A task's name may have 15 bytes, and a pid is at most 4,194,304. A time is in seconds, with up to
   nine decimals, and at most 9223372036.854775807. So don't use a trace clock that counts cycles.
 - The file has to be a plain one, and not a pipe. It's read three times: to check it, to send it, and
-  to compare the trace with it once the results are in.
+  to compare the trace with it once the results are in. If it lost events, the check reads it up to
+  twice more.
 - It can be of any size. The command keeps two chunks, each task's name and results, and 32 bytes for
   each chunk. Sending 12.6 million events took 15 s and 15 MB for 1,000 tasks, and 48 s and 730 MB
-  for four million tasks in chunks of a million.
+  for four million tasks in chunks of a million. It also keeps each loss, and each wait that spans
+  one. With 4,000 of those, the first run took 21 s, and with 4.2 million, 28 s and 145 MB.
 - A loss is taken to be where its line is, but a CPU only writes that once it can record again. If a
   task ran unseen in that gap, and then on another CPU before the line, its wait can be too long by up
   to the gap's length. So check a worst wait that ends shortly before a loss.

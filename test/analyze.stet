@@ -1,5 +1,5 @@
-// Runs the built `analyze` against a server that's really out of room. PROGRAM is the program's
-// path, and PORT is a free port.
+// Runs the built `analyze` on large files, and against a server that's really out of room. PROGRAM
+// is the program's path, and PORT is a free port.
 import exec
 import io
 import net
@@ -41,8 +41,8 @@ const round: List<Text> = [
   "           <...>-7       [000] d..2.   100.000600: sched_switch: prev_comm=Web Content prev_pid=7 prev_prio=120 prev_state=D|K ==> next_comm=swapper/0 next_pid=0 next_prio=120",
 ]
 
-fn write_rounds(count: Int) {
-  text = round.join("\n") + "\n"
+fn write_rounds(count: Int, lines: [Text] = round) {
+  text = lines.join("\n") + "\n"
   io.save_with("recording", add => for _ in 0..count { add(text) }, durable: false)
 }
 
@@ -108,9 +108,24 @@ fn wait_for_the_backlog(port: net.Port) {
   _ = take worker
 }
 
+// The file is larger than the command's memory, and each of task 9's waits spans a loss.
+fn go_past_losses(port: net.Port) {
+  loss: Text = "CPU:0 [LOST 31 EVENTS]"
+  write_rounds(250_000, round[..4] + [loss] + round[4..])
+  child = start_analyze(port, ["--allow-lost", "--chunk", "1000000", "recording"], "200M")
+  worker = start_worker(port)
+  expect_answer(
+    child,
+    "events 1250000 left_out 500000 chunks 2 inconsistencies 250000 losses 250000\n"
+      + "task 7 count 250000 worst 50000 at 100.000010 Web Content\n",
+  )
+  _ = take worker
+}
+
 fn main() {
   port = settings.port("PORT") else panic("PORT isn't set")
   with_server(port, "memory", "128M", () => wait_for_memory(port))
   with_server(port, "connections", "64M", () => wait_for_a_connection(port))
   with_server(port, "backlog", "2G", () => wait_for_the_backlog(port))
+  with_server(port, "losses", "2G", () => go_past_losses(port))
 }
