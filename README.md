@@ -177,61 +177,64 @@ the run goes on once there's room. A request that needs more memory than is left
 reset, as can happen when many of the largest come at once.
 
 ## What's proved
+The proofs are about the events as they were sent. They don't show that a file was read correctly, or
+that it has all that the kernel did, so lost events can still hide a wait or make one too long. Nor do
+they rule out a crash, or cover the network or the disk. While the disk or memory is full, a chunk or a
+report may be turned away even where a rule below says that it's taken.
+
 About the replay that the bundled worker runs (src/replay.stet and src/replay_rules.stet):
 - An event changes only the tasks that it names. A switch leaves one task running, and the other
   preempted, asleep or forgotten, as it says. An exit forgets its task. A wakeup starts a wait if
   its task was asleep or unknown, and otherwise changes nothing.
 - Every response time runs from a wakeup of a task to that task's next switch-in, and is never
-  negative. The wakeup is in the chunk or in its starting states, and a wait that's passed on in the
-  ending states is a real one that hasn't ended.
-- Every wait is measured at its task's next switch-in, or else passed on, unless the task first exits
-  or is switched out, or the switch-in is timed before the wakeup.
+  negative, even if the wakeup was in an earlier chunk.
+- Every wait is measured at its task's next switch-in, unless the task first exits or is switched out,
+  or the switch-in is timed before the wakeup. The waits that are passed on to the next chunk are just
+  those that haven't ended. One that's still open at the end of the trace is never measured.
 - A report has one response for each switch to a task that had been woken by then, and one
   inconsistency, with its cause, for each switch to a task that wasn't runnable. It has no others.
 - It makes no difference where or how often a trace is cut. If each chunk is replayed from the ending
   states of the one before, the reports add up to the report on the whole trace.
 
-About every command that changes the saved state (src/state.stet, src/trace.stet and
-src/histogram.stet):
-- It reaches its own trace and leaves the others alone. One that's refused changes nothing.
+About how the server adds, releases and counts chunks, and drops traces (src/state.stet,
+src/trace.stet and src/histogram.stet):
+- A request changes only its own trace. One that these rules refuse changes nothing.
 - A chunk is added exactly when it's the next one, and there's room within 10,000 traces and 10
-  million waiting events. The events that count toward that are just those waiting. The chunks
-  already waiting are kept, and a new trace starts with no states or results.
-- A chunk is released exactly when it has been added, all before it are recorded and it isn't. It's
-  released with the states that the last report gave.
+  million waiting events. A counted chunk's events don't use up that room. The chunks already waiting
+  are kept, and a new trace starts with no states or results.
+- Only a trace's first uncounted chunk can be released, and it always can be. It goes with the states
+  that the last report gave.
 - Only one report is taken for a chunk. It adds each response once, to its own task's bucket, count
   and worst time, and adds its inconsistencies. Only that, or dropping the trace, changes the results.
-- A task's worst wait, as it's kept for `WORST`, was counted for that task, is as long as its worst
-  time, and was woken earliest of those that long. It has no time only if an earlier build counted it.
-- A true report on a chunk that's ready is never refused. Any report that's taken leaves the
-  state of every task that its chunk doesn't name as it was.
+- The wait that's kept for `WORST` was counted for that task, is as long as its worst time, and was
+  woken earliest of those that long. When it began is unknown only if an earlier build counted it.
+- A correct report on a trace's first uncounted chunk is always taken. No report, from any worker,
+  changes the state of a task that its chunk doesn't name.
 - Once a trace is dropped, its chunks are never released or counted, even if its name is used again.
 
 About a chunk that's sent again (src/state.stet, src/trace.stet and src/fingerprint.stet):
-- It's refused with `differs` exactly when its fingerprint isn't that of its first copy, and otherwise
-  with `exists`. No other chunk gets either. A chunk whose fingerprint was never kept gets `exists`.
-  The query that's used when there's no room gives the same answers.
+- It gets `differs` if its fingerprint isn't that of its first copy, and otherwise `exists`, even when
+  there's no room for it. A new chunk gets neither. One that was counted by a build from before
+  fingerprints always gets `exists`.
 - Counting a chunk keeps its fingerprint, and nothing but `DROP` changes what it's compared with.
-- A fingerprint is the SHA-256 of bytes that are the same only for the same events in the same order.
-  That two different chunks don't match then rests on SHA-256.
+- Two chunks have the same fingerprint only if they have the same events in the same order, barring a
+  collision in SHA-256.
 
-About snapshots, of any size (src/snapshot.stet, src/state.stet and src/trace.stet):
-- The rows that are saved hold all of the state: every trace, with its progress, waiting chunks, task
-  states, histograms, inconsistencies and fingerprints. Each row reads back from its bytes.
-- Restoring those rows in order gives the state that was saved.
+About the snapshots that the server saves, of any size (src/snapshot.stet, src/state.stet and
+src/trace.stet):
+- A snapshot holds every trace, with its progress, waiting chunks, task states, histograms,
+  inconsistencies and fingerprints.
+- If it comes back from the disk as it was written, loading it gives the state that was saved.
 
-About queries and leases (src/state.stet, src/queries.stet and src/dispatch.stet):
+About queries, and the leases that give a worker time for a chunk (src/state.stet, src/queries.stet
+and src/dispatch.stet):
 - A query's numbers are those that its own trace has recorded.
-- The list of ready chunks has just those that can be released. Each time the dispatcher is given
-  that list, every chunk in it is put on offer, unless a worker's lease on it is still running. A
-  lease is never extended. Ending a worker's current lease puts its chunk back on offer.
+- Each time the server looks for work to hand out, it offers every chunk that can be released, unless a
+  worker's lease on it is still running. A lease is never extended, and giving one up puts its chunk
+  back on offer. That the server keeps looking, and wakes a worker, is only tested.
 
-About `analyze` (src/analyze.stet), only that it doesn't connect to the server until the check of
-its whole file has passed.
-
-The proofs stop at those functions. Each is about a call that returns, so they don't rule out a
-crash in the server, or its running out of memory. A full disk or memory turns a chunk or a report
-away before it reaches a command.
+About `analyze` (src/analyze.stet), only that it doesn't connect to the server until its check of the
+file has passed. That the check reads the whole file, and what it refuses, are only tested.
 
 ## What's only tested
 - The connections and the bundled worker: that they read and write the protocol faithfully, pass the
@@ -239,9 +242,9 @@ away before it reaches a command.
   compares the real server and worker with one replay of each whole trace.
 - How `analyze` reads a file, and that a task's name never changes how a line is read, which is tried
   with generated names in six layouts. The tests' recordings are written by hand or generated.
-- That `--allow-lost` counts every loss, measures no wait across one, and keeps every other wait. That's
-  tried on generated histories with parts taken out. The proofs about response times only cover the
-  events that are sent.
+- That `--allow-lost` counts every loss, measures no wait across one, and keeps the other waits that
+  the replay finds. That's tried on generated histories with parts taken out. The replay can miss a
+  wait after a loss, if its task was running or preempted before the loss.
 - That a successful `analyze` leaves just the recording's events in its trace, with simulated crashes
   and with other senders. Its retries, its patience and its answer.
 - That the dispatcher is kept up to date and waiting workers are woken, so that a lost chunk really
