@@ -51,3 +51,53 @@ The inputs are ftrace's lines in short, with times in seconds.
    reported an invented wait, which was counted, and dropped the trace, as README.md warns. A journal
    that was cut in half by hand still started, without its later confirmed chunks and reports. The only
    sign was a log line about 14 torn bytes.
+
+## 2027-01-07, second review, of 091eb95
+**One small bug found.** It shows only in perf's text with columns left out, and not with README.md's
+commands. The gaps above are still open.
+
+### Bug: a task's name in brackets refuses the file, if perf doesn't print pids
+Input: what perf 6.1 prints for `perf script --ns -F comm,cpu,time,event,trace`, or for `-F -tid`, with
+its padding shortened here. Run `analyze --trace z FILE` on it.
+
+```
+  swapper [002] 77.000000100: sched:sched_waking: comm=[TS_MAIN] pid=42 prio=120 target_cpu=002
+  swapper [002] 77.000000350: sched:sched_switch: prev_comm=swapper/2 prev_pid=0 prev_prio=120 prev_state=R ==> next_comm=[TS_MAIN] next_pid=42 next_prio=120
+[TS_MAIN] [002] 77.000005000: sched:sched_switch: prev_comm=[TS_MAIN] prev_pid=42 prev_prio=120 prev_state=S ==> next_comm=swapper/2 next_pid=0 next_prio=120
+```
+
+- **The right answer** is `events 3 left_out 0 chunks 1 inconsistencies 0`, and then
+  `task 42 count 1 worst 250 at 77.000000100 [TS_MAIN]`. Rule 11 in NOTES.md says that a task's name
+  never changes how a line is read. The same recording gives those numbers if the task is named
+  `TS_MAIN`, or if perf prints pids.
+- **The program** exits with 1: `line 3 has an event that can't be read`. So one such task refuses the
+  whole recording. The name `pool [idle]` does the same.
+- The rule also fails with `-F -cpu`, whose lines NOTES.md says are skipped. The file is rightly refused
+  for having no events if the task is named `x1x`. If it's named `[1]`, the program exits with 0, and
+  prints `events 1 left_out 0 chunks 1 inconsistencies 0`.
+
+### What was tried
+- A hand-built perf.data, printed by the real `perf script` in eleven ways, with and without a loss.
+  The kernel's own recording still wasn't available.
+- Nine runs on 480,000 events from a simulated scheduler, while the server's writes, syncs and reads
+  were made to fail with ENOSPC, EDQUOT or EIO, with kills and restarts. Every answer matched the true
+  waits. A server with a full disk answered queries, compared chunks, and went on once there was room.
+  Those errors were injected, so no disk was really filled.
+- Both quotas filled at once in 2 GB, and then a kill. All 10,000 traces were counted in 12 s.
+- Servers of 128 to 512 MB, filled with states, histograms or inconsistencies, and given up to 40 large
+  requests at once. None crashed. Requests were reset or refused as README.md says, and `DROP` made room.
+- A report 150 s late, reports on a dropped trace whose name was reused, a `PUT` that took 140 s, 100 MB
+  behind an `ERR differs`, a half-closed connection, `ERR busy`, and lines of 256 and 257 bytes.
+- Odd trace names, file names and durations, read errors in the recording, and a full standard output.
+
+### For the owner to decide, worst first
+These go on from the list above.
+
+10. **A recording of only some CPUs can show a false stall,** as `perf record -C 0` would make. Task 7
+    is woken at 1.0 with `target_cpu=001`, and runs there unseen. It's woken at 9.0, and runs on CPU 0 at
+    9.00001. The answer is `inconsistencies 0` and `worst 8000010000 at 1.000000`. Should README.md's
+    limits say that every CPU has to be recorded?
+11. **With the defaults, `analyze` gives up just before a silent worker's chunk is issued again.** The
+    lease and the patience are both 60 s. With one worker paused and a healthy one idle, it exited with
+    1 after 60 s: `no worker has finished the next chunk`. Run again 2 s later, it succeeded at once.
+    Should the default patience be longer than the default lease?
