@@ -323,6 +323,91 @@ test "a task that's woken on both sides of a loss is measured from the later wak
   })
 }
 
+// ## A loss's gap
+
+// CPU 0's lost events may be sshd's run, sleep and next wakeup.
+const file_g: List<Text> = [
+  "          <idle>-0       [000] d.h3.   300.000000: sched_wakeup: comm=sshd pid=7 prio=120 target_cpu=000",
+  "          <idle>-0       [001] d..2.   300.500020: sched_switch: prev_comm=swapper/1 prev_pid=0 prev_prio=120 prev_state=R ==> next_comm=sshd next_pid=7 next_prio=120",
+  "CPU:0 [LOST 3 EVENTS]",
+  "          <idle>-0       [000] d.h3.   300.600000: sched_wakeup: comm=cron pid=9 prio=120 target_cpu=000",
+  "          <idle>-0       [000] d..2.   300.600200: sched_switch: prev_comm=swapper/0 prev_pid=0 prev_prio=120 prev_state=R ==> next_comm=cron next_pid=9 next_prio=120",
+]
+
+// The gap holds lines 5 to 8.
+const file_h: List<Text> = [
+  "          <idle>-0       [001] d.h3.   400.000010: sched_wakeup: comm=sshd pid=7 prio=120 target_cpu=001",
+  "          <idle>-0       [000] d.h3.   400.000020: sched_wakeup: comm=cron pid=9 prio=120 target_cpu=000",
+  "          <idle>-0       [001] d..2.   400.000040: sched_switch: prev_comm=swapper/1 prev_pid=0 prev_prio=120 prev_state=R ==> next_comm=sshd next_pid=7 next_prio=120",
+  "          <idle>-0       [000] d..2.   400.000070: sched_switch: prev_comm=swapper/0 prev_pid=0 prev_prio=120 prev_state=R ==> next_comm=cron next_pid=9 next_prio=120",
+  "            sshd-7       [001] d..2.   400.000100: sched_switch: prev_comm=sshd prev_pid=7 prev_prio=120 prev_state=S ==> next_comm=swapper/1 next_pid=0 next_prio=120",
+  "          <idle>-0       [001] d.h3.   400.100000: sched_wakeup: comm=sshd pid=7 prio=120 target_cpu=001",
+  "          <idle>-0       [001] d..2.   400.100900: sched_switch: prev_comm=swapper/1 prev_pid=0 prev_prio=120 prev_state=R ==> next_comm=sshd next_pid=7 next_prio=120",
+  "            sshd-7       [001] d..2.   400.101000: sched_switch: prev_comm=sshd prev_pid=7 prev_prio=120 prev_state=S ==> next_comm=swapper/1 next_pid=0 next_prio=120",
+  "CPU:0 [LOST 31 EVENTS]",
+  "          <idle>-0       [001] d.h3.   400.200000: sched_wakeup: comm=sshd pid=7 prio=120 target_cpu=001",
+  "          <idle>-0       [001] d..2.   400.200040: sched_switch: prev_comm=swapper/1 prev_pid=0 prev_prio=120 prev_state=R ==> next_comm=sshd next_pid=7 next_prio=120",
+]
+
+const answer_h = "events 9 left_out 1 chunks 3 inconsistencies 1 losses 1\n"
+  + "task 9 count 1 worst 50000 at 400.000020 cron\n"
+  + "task 7 count 2 worst 40000 at 400.200000 sshd\n"
+
+// From perf.
+const file_i: List<Text> = [
+  "         swapper     0 [002] 88.000000100: sched:sched_waking: comm=nginx pid=42 prio=120 target_cpu=002",
+  "         swapper     0 [003] 88.400000000: sched:sched_switch: prev_comm=swapper/3 prev_pid=0 prev_prio=120 prev_state=R ==> next_comm=nginx next_pid=42 next_prio=120",
+  "         swapper     0 [002] 88.500000000: PERF_RECORD_LOST lost 3",
+]
+
+test "a wait that ends in a gap, before the loss's line, doesn't become a stall" {
+  with_server(() => {
+    start_worker()
+    expect analyze_text("--trace l --allow-lost", text_of(file_g)) == CommandResult {
+      stdout: "events 3 left_out 1 chunks 1 inconsistencies 1 losses 1\n"
+        + "task 9 count 1 worst 200000 at 300.600000 cron\n",
+    }
+
+    expect ask("INCONSISTENCIES l") == "OK\ninconsistency 7 300500020000 unknown\nEND\n"
+    expect analyze_text("--trace p --allow-lost", text_of(file_i))
+      == CommandResult { stdout: "events 1 left_out 1 chunks 1 inconsistencies 1 losses 1\n" }
+  })
+}
+
+test "the waits on either side of a gap are measured, also after a restart" {
+  with_server(() => {
+    start_worker()
+    for _ in 0..2 {
+      expect analyze_text("--trace m --chunk 4 --allow-lost", text_of(file_h))
+        == CommandResult { stdout: answer_h }
+      expect ask("INCONSISTENCIES m") == "OK\ninconsistency 7 400100900000 sleeping\nEND\n"
+      kill()
+      start([])
+    }
+  })
+}
+
+test "a gap starts after its own CPU's last event, or else with the first event" {
+  with_server(() => {
+    start_worker()
+    (cpu, answer) = each<(Str, Text)>(
+      (
+        "CPU:1",
+        "events 10 left_out 0 chunks 1 inconsistencies 0 losses 1\n"
+          + "task 7 count 3 worst 900000 at 400.100000 sshd\n"
+          + "task 9 count 1 worst 50000 at 400.000020 cron\n",
+      ),
+      (
+        "CPU:2",
+        "events 7 left_out 3 chunks 1 inconsistencies 3 losses 1\n"
+          + "task 7 count 1 worst 40000 at 400.200000 sshd\n",
+      ),
+    )
+    expect analyze_text("--trace n --allow-lost", text_of(file_h).replace("CPU:0", cpu))
+      == CommandResult { stdout: answer }
+  })
+}
+
 // ## Trying again
 
 fn start_analyze(arguments: Str) -> HostProcess {
