@@ -1,4 +1,6 @@
 import system { FakeDisk }
+import ./events { Action }
+import ./replay { Response }
 
 with Fs, Disk, FileInfo, FileControl = FakeDisk.new()
 
@@ -159,4 +161,123 @@ test "every loss is counted, and refuses the file unless that's allowed" (
   expect recording.event_count == kept.size
   expect recording.left_out == text.count("sched_") - kept.size
   expect recording.loss_count == rows.count(row => row is :loss)
+}
+
+// ## Machines whose CPUs lose events
+
+type FewCpus = Int where 0 <= it <= 2
+type FewPids = Int where 1 <= it <= 2
+type Deed = wake | run | sleep | wake_idle | restart
+data Step { cpu: FewCpus, pid: FewPids, deed: Deed, is_lost: Bool }
+
+// Both times are outside it. A loss's line comes just before any event at `until`.
+data Gap { after: Int, until: Int }
+
+fn Gap.overlaps(self, wait: Response) -> Bool {
+  @after < wait.running_at and wait.woken_at < @until
+}
+
+// A file, and what it has since the last restart of a buffer.
+type Written { text: Text = "", events: List<Event> = [], gaps: List<Gap> = [] }
+
+fn line_of(step: Step, time: Int) -> Text {
+  start = "a-1 [{step.cpu.zero_pad(3)}] 0.{time.zero_pad(9)}:"
+  (from, to) = if step.deed is :run { (0, step.pid) } else { (step.pid, 0) }
+  match step.deed {
+    :wake => "{start} sched_waking: comm=a pid={step.pid} prio=1\n"
+    :wake_idle => "{start} sched_waking: comm=a pid=0 prio=1\n"
+    :run | :sleep => "{start} sched_switch: prev_comm=a prev_pid={from} prev_prio=1 prev_state=S "
+      + "==> next_comm=a next_pid={to} next_prio=1\n"
+    :restart => restart
+  }
+}
+
+fn action_of(step: Step) -> Action? {
+  match step.deed {
+    :wake => :wakeup(step.pid)
+    :run => :switch(none, :sleeping, step.pid)
+    :sleep => :switch(step.pid, :sleeping, none)
+    :wake_idle | :restart => none
+  }
+}
+
+// Each step happens at the time of its index. As in a kernel, a CPU only tells of a loss when it
+// next records something, which each does after the last step.
+fn record(steps: [Step]) -> Written {
+  var written = Written {}, last_event = [-1; 3], has_lost = [false; 3]
+  last_steps = List.filled_by(3, cpu => Step { cpu, pid: 1, deed: :wake_idle, is_lost: false })
+  for time, step in steps + last_steps {
+    if step.is_lost {
+      has_lost[step.cpu] = true
+      continue
+    }
+
+    if replace(edit has_lost[step.cpu], false) {
+      written.text.add("CPU:{step.cpu} [LOST EVENTS]\n")
+      written.gaps.push(Gap { after: last_event[step.cpu], until: time })
+    }
+
+    written.text.add(line_of(step, time))
+    if step.deed is :restart { written = Written { text: written.text } }
+    if action_of(step) is some(action) {
+      written.events.push(Event { time, action })
+      last_event[step.cpu] = time
+    }
+  }
+
+  written
+}
+
+fn expect_only_true_waits(steps: [Step], chunk_size: Size) {
+  written = record(steps)
+  if written.events.is_empty() {
+    expect checked(written.text, chunk_size, true) fails Problem.no_events
+    return
+  }
+
+  var sent = List<Event>()
+  checked(written.text, chunk_size, true).each_chunk((_, events) => sent.extend(events))
+  measured = replay.replay(Map(), sent).responses
+
+  // No task is said to have waited while it ran, even if the recording missed that.
+  for wait in measured {
+    during = steps[wait.woken_at..wait.running_at]
+    expect not during.any(step => step.pid == wait.pid and step.deed is :run)
+    expect not written.gaps.any(gap => gap.overlaps(wait))
+  }
+
+  // A wait that overlaps a gap loses its wakeups from before that loss's line. All else is sent.
+  var kept = copy written.events
+  for wait in replay.replay(Map(), written.events).responses {
+    gaps = written.gaps.filter(gap => gap.overlaps(wait))
+    if gaps.is_empty() { expect measured.has(wait) }
+    for gap in gaps {
+      until = min(gap.until, wait.running_at)
+      kept.retain(
+        event => event.action != :wakeup(wait.pid) or not (wait.woken_at <= event.time < until)
+      )
+    }
+  }
+
+  expect sent == kept
+}
+
+test "whatever each CPU loses, only true waits are measured, and all that overlap no gap" (
+  steps: List<Step>,
+  chunk_size: SmallSize,
+) {
+  expect_only_true_waits(steps, chunk_size)
+}
+
+test "so it is for one task on two CPUs, in every order of five steps" {
+  var choices = List<Step>()
+  for cpu in 0..2 {
+    for (deed, is_lost) in [(Deed.wake, false), (Deed.run, false), (Deed.run, true)] {
+      choices.push(Step { cpu, pid: 1, deed, is_lost })
+    }
+  }
+
+  for code in 0..6.pow(5) {
+    expect_only_true_waits(List.filled_by(5, index => choices[code / 6.pow(index) % 6]), 2)
+  }
 }
