@@ -1,17 +1,7 @@
 # Notes
 
 ## Open questions about the spec
-- **Should `--allow-lost` measure a wait that spans a loss?** Its ticket has the events on both sides
-  analyzed as one trace, but that clashes with rule 5. The task's real switch-in may be among the lost
-  events, and then a wait of microseconds would show as a stall that lasts until some later one. So
-  rule 5 is kept, and that wait's wakeups from before the loss are left out. The price is that a real
-  stall isn't measured either, if a loss falls inside it. Refusing such a file would leave nothing
-  out, but a busy machine nearly always has a task waiting.
-- **Should a loss also cast doubt on the waits that end just before its line?** A CPU's loss is only
-  written once that CPU can record again, so other CPUs' events from that gap come before the line.
-  The loss is taken to be where its line is. So a task that ran unseen in the gap, and then on another
-  CPU before the line, can show a wait that's too long by up to the gap's length. Ruling that out would
-  discard every CPU's waits for the whole gap, though nearly all of them are right.
+None.
 
 ## Rules that must always hold
 1. No worker gets a chunk before the previous chunk's ending states are recorded, and it gets
@@ -33,7 +23,8 @@
 12. `WORST` gives a wait that was really counted for that task, as long as its worst in `TASKS`, also
     after a restart.
 13. `analyze` accepts a file that lost events only with `--allow-lost`, and no wait that it has
-    measured then spans a line that says so.
+    measured then overlaps a loss's gap. A wait that overlaps none is measured as if the loss's line
+    weren't there.
 14. If a file lost no events, `--allow-lost` changes nothing but the answer's `losses 0`.
 
 ## Other rules
@@ -65,10 +56,12 @@
   server, and waits at most 5 s between attempts.
 - `analyze` refuses a file for a bad event even among those that it would leave out, and so it does
   for a loss, without `--allow-lost`. `CPU:0 [LOST EVENTS]`, with no count, is a loss too.
-- A loss on any CPU counts against every task's wait. A wakeup is left out only if its wait would
-  otherwise be measured, and tasks keep their other states across a loss.
-- If a file has grown since an earlier run, so that a wait now ends beyond a loss, its chunks differ
-  from those that were sent, and the name is said to be taken.
+- A wakeup is left out only if its wait would otherwise be measured, and tasks keep their other states
+  across a loss.
+- A gap goes by the order of the lines, and not by their times. A wakeup that's left out still counts
+  as its CPU's last event. If a loss's CPU can't be read, its gap starts where the analyzed events do.
+- If a file has grown since an earlier run, so that a wait now overlaps a gap, its chunks may differ
+  from those that were sent, and the name is then said to be taken.
 - A line with no `[CPU]` isn't an event's line, so it's skipped. Only a line's first 64 KB are read.
 - `analyze` ignores what's appended to its file after the check, and stops before sending a chunk
   whose events have changed.

@@ -87,10 +87,16 @@ that events were lost and there's no `--allow-lost`, or no events are left.
 are analyzed as one trace. The answer's first line then ends with `losses N`, which counts all such
 lines in the file, and may be 0. Unless it is, the recording is incomplete, and may hide a worse wait.
 
-No wait is measured across such a line, since the task may have run during the loss. That wait's
-wakeups from before the line are left out, and counted in `left_out`. If the task is woken again after
-the line, it's measured from there. Otherwise its switch-in is an inconsistency, and `INCONSISTENCIES`
-gives its time, so that you can look at it in the file.
+A CPU only writes such a line once it can record again. So a loss's *gap* runs from just after that
+CPU's last event before the line, up to the line. Skipped lines aren't events. If the CPU has had none,
+the gap starts where the analyzed events do.
+
+No wait is measured if any part of it is in a gap, on any CPU, since the task may have run unseen. So
+true waits go with the false ones, and a real stall may be among them. Such a wait's wakeups from
+before the line are left out, and counted in `left_out`. If the task is woken again after the line,
+it's measured from there. Otherwise its switch-in is an inconsistency, and `INCONSISTENCIES` gives its
+time, so that you can look at it in the file. An earlier build left out fewer wakeups, so the name of
+a trace that it sent from the same file may be said to be taken.
 
 **Sending.** `--chunk` sets how many events go in a chunk, from 1 to 1,000,000, and is 100,000 by
 default. Run the same command again to carry on where it stopped. If the trace holds anything but
@@ -109,11 +115,10 @@ or counted.
   twice more.
 - It can be of any size. The command keeps two chunks, each task's name and results, and 32 bytes for
   each chunk. Sending 12.6 million events took 15 s and 15 MB for 1,000 tasks, and 48 s and 730 MB
-  for four million tasks in chunks of a million. It also keeps each loss, and each wait that spans
-  one. With 4,000 of those, the first run took 21 s, and with 4.2 million, 28 s and 145 MB.
-- A loss is taken to be where its line is, but a CPU only writes that once it can record again. If a
-  task ran unseen in that gap, and then on another CPU before the line, its wait can be too long by up
-  to the gap's length. So check a worst wait that ends shortly before a loss.
+  for four million tasks in chunks of a million. It also keeps each loss, and each wait that
+  overlaps a gap. With 4,000 of those, the first run took 21 s, and with 4.2 million, 28 s and 145 MB.
+- Only a loss that has a line is known. If the recording ends before a CPU can write one, a wait near
+  the end can still be too long.
 - A chunk has to fit in the server's memory. If it gives up on `ERR unavailable`, try smaller ones.
 - Don't drop a trace while it's being sent. A `PUT` has only the trace's name, so `analyze` may make
   the trace anew, or add to another that has taken the name and reached just the same length. It then
@@ -242,9 +247,9 @@ file has passed. That the check reads the whole file, and what it refuses, are o
   compares the real server and worker with one replay of each whole trace.
 - How `analyze` reads a file, and that a task's name never changes how a line is read, which is tried
   with generated names in six layouts. The tests' recordings are written by hand or generated.
-- That `--allow-lost` counts every loss, measures no wait across one, and keeps the other waits that
-  the replay finds. That's tried on generated histories with parts taken out. The replay can miss a
-  wait after a loss, if its task was running or preempted before the loss.
+- That `--allow-lost` counts every loss, measures no wait that overlaps a gap, and keeps the other
+  waits that the replay finds. That's tried on generated histories of three CPUs that each lose events.
+  The replay can miss a wait after a loss, if its task was running or preempted before the loss.
 - That a successful `analyze` leaves just the recording's events in its trace, with simulated crashes
   and with other senders. Its retries, its patience and its answer.
 - That the dispatcher is kept up to date and waiting workers are woken, so that a lost chunk really

@@ -9,13 +9,15 @@ const nanos_per_second = 1_000_000_000
 const max_decimals = 9
 const brackets = ascii_set("[]")
 
+pub type Cpu = Int where 0 <= it
+
 // The name that an event's fields give a task.
 pub data Naming { pid: Pid?, name: [u8] }
 
 pub type Line =
-  | event(Event, first: Naming, second: Naming?)
-  | buffer_started  // The events before this were partly overwritten.
-  | lost
+  | event(Event, cpu: Cpu, first: Naming, second: Naming?)
+  | buffer_started   // The events before this were partly overwritten.
+  | lost(cpu: Cpu?)  // It's still a loss if its CPU can't be read.
   | unreadable
   | other
 
@@ -25,8 +27,9 @@ pub fn read_line(line: [u8]) -> Line {
   text = line.trim()
   var words = Words { rest: text }
   while not words.rest.is_empty() {
-    cpu = words.take_word()
-    if not (cpu.starts_with("[") and cpu.ends_with("]")) { continue }
+    word = words.take_word()
+    if not (word.starts_with("[") and word.ends_with("]")) { continue }
+    cpu = word.trim_chars(brackets)
 
     // This may still be part of the task's name, so `words` stays where it is.
     var ahead = Words { rest: words.rest }
@@ -35,7 +38,7 @@ pub fn read_line(line: [u8]) -> Line {
     event = ahead.take_word()
 
     // A task's name has no room for a heading that ends in one of these.
-    if event.starts_with("PERF_RECORD_LOST") { return :lost }
+    if event.starts_with("PERF_RECORD_LOST") { return :lost(parse_cpu(cpu)) }
     if kind_of(event) is some(kind) {
       return read_event(kind, cpu, time, ahead.rest) else :unreadable
     }
@@ -54,7 +57,9 @@ pub fn read_line(line: [u8]) -> Line {
 fn read_notice(text: [u8]) -> Line {
   match text.utf8_lossy().words().list() {
     ["#####", "CPU", _, "buffer", "started", "####"] => :buffer_started
-    [cpu, "[LOST", _, "EVENTS]"] | [cpu, "[LOST", "EVENTS]"] if cpu.starts_with("CPU:") => :lost
+    [word, "[LOST", _, "EVENTS]"] | [word, "[LOST", "EVENTS]"] => {
+      :lost(parse_cpu(word.strip_prefix("CPU:") else return :other))
+    }
     else => :other
   }
 }
@@ -69,8 +74,8 @@ fn kind_of(word: [u8]) -> Kind? {
   }
 }
 
-fn read_event(kind: Kind, cpu: [u8], seconds: [u8], fields: [u8]) -> Line? {
-  _ = try cpu.trim_chars(brackets).parse_digits(10)
+fn read_event(kind: Kind, cpu_digits: [u8], seconds: [u8], fields: [u8]) -> Line? {
+  cpu = try parse_cpu(cpu_digits)
   time = try parse_seconds(try seconds.strip_suffix(":"))
   var words = Words { rest: fields }
   if kind is :switch {
@@ -78,13 +83,13 @@ fn read_event(kind: Kind, cpu: [u8], seconds: [u8], fields: [u8]) -> Line? {
     departure = try departure_of(try words.take_word().strip_prefix("prev_state="))
     if words.take_word() != "==>".bytes { return none }
     to = try words.take_task("next_comm=", " next_pid=", "next_prio=")
-    return :event(Event { time, action: :switch(from.pid, departure, to.pid) }, from, to)
+    return :event(Event { time, action: :switch(from.pid, departure, to.pid) }, cpu, from, to)
   }
 
   task = try words.take_task("comm=", " pid=", "prio=")
   pid = task.pid else return :other
   action: Action = if kind is :exit { :exit(pid) } else { :wakeup(pid) }
-  :event(Event { time, action }, task, none)
+  :event(Event { time, action }, cpu, task, none)
 }
 
 // The part of a line that hasn't been read yet.
@@ -124,6 +129,8 @@ fn departure_of(state: [u8]) -> Departure? {
     else => :sleeping
   }
 }
+
+fn parse_cpu(digits: [u8]) -> Cpu? { Cpu.of(try digits.parse_digits(10)) }
 
 fn parse_seconds(text: [u8]) -> Nanos? {
   (whole, decimals) = text.cut('.')

@@ -1,7 +1,7 @@
 const heading = "  bash-5 [000] d..3. 1.000000:"
 
 fn event_in(line: [u8]) -> Event? {
-  :event(event, _, _) = read_line(line) else return none
+  :event(event, _, _, _) = read_line(line) else return none
   event
 }
 
@@ -84,9 +84,14 @@ test "a damaged pid isn't made up for by one in the task's name" {
 }
 
 expect read_line("##### CPU 13 buffer started ####") is :buffer_started
-expect read_line("CPU:0 [LOST 31 EVENTS]") is :lost
-expect read_line("CPU:12 [LOST EVENTS]") is :lost
-expect read_line("swapper 0 [002] 9876543.211000000: PERF_RECORD_LOST lost 31") is :lost
+expect read_line("CPU:0 [LOST 31 EVENTS]") == :lost(0)
+expect read_line("CPU:12 [LOST EVENTS]") == :lost(12)
+expect read_line("CPU:? [LOST EVENTS]") == :lost(none)
+expect read_line("swapper 0 [002] 9876543.211000000: PERF_RECORD_LOST lost 31") == :lost(2)
+expect read_line("swapper 0 [-01] 9876543.211000000: PERF_RECORD_LOST lost 31") == :lost(none)
+
+expect read_line("a-1 [012] 1.0: sched_waking: comm=a pid=1 prio=1 target_cpu=003")
+  is :event(_, 12, _, _)
 
 test "other lines are skipped, whatever they quote" {
   quoted = each<Text>(
@@ -150,7 +155,8 @@ fn expect_names_ignored(current: [u8], from: [u8], to: [u8]) {
   for format in Format.all {
     start = heading_in(format, current)
     wakeup = concat([start, "sched_waking: comm=", to, " pid=9 prio=1 target_cpu=000"])
-    expect read_line(wakeup) == :event(at_one_second(:wakeup(9)), Naming { pid: 9, name: to }, none)
+    expect read_line(wakeup)
+      == :event(at_one_second(:wakeup(9)), 0, Naming { pid: 9, name: to }, none)
 
     switch = concat([
       start,
@@ -162,6 +168,7 @@ fn expect_names_ignored(current: [u8], from: [u8], to: [u8]) {
     ])
     expect read_line(switch) == :event(
       at_one_second(:switch(7, :sleeping, 9)),
+      0,
       Naming { pid: 7, name: from },
       Naming { pid: 9, name: to },
     )
@@ -170,7 +177,7 @@ fn expect_names_ignored(current: [u8], from: [u8], to: [u8]) {
     expect read_line(concat([start, "print: ", switch])) is :other
   }
 
-  expect read_line(concat([current, " 7 [000] 1.000000: PERF_RECORD_LOST lost 1"])) is :lost
+  expect read_line(concat([current, " 7 [000] 1.000000: PERF_RECORD_LOST lost 1"])) == :lost(0)
 }
 
 test "a task's name never changes how a line is read" (

@@ -1,13 +1,43 @@
-// Finds the wakeups that would be measured across a loss of events. The task may have run and slept
-// again among those, so the next switch-in that was recorded needn't be the one that ended its
-// wait.
+// Finds the wakeups of the waits that overlap a gap, where a CPU lost events. The task may have run
+// and slept again among those, so the next switch-in that was recorded needn't be the one that
+// ended its wait.
 //
 // The position of an event or a loss is the number of events before it.
 import ./events { Event, Pid }
+import ./kernel_text { Cpu }
 import ./replay { TaskTable }
 
-// From a wait's first wakeup to the last loss before its switch-in.
+// The positions from `start` to just before `end`.
 data Span { start: Size, end: Size }
+
+// A CPU only tells of a loss once it can record again. So a loss's gap runs from just after that
+// CPU's last event to the loss's line, and holds what the other CPUs recorded meanwhile.
+pub type Gaps {
+  position: Size = 0,
+  silent_since: Map<Cpu, Size> = Map(),
+  spans: List<Span> = [],  // Both their starts and their ends are in order.
+}
+
+pub fn Gaps.new() -> Gaps { Gaps {} }
+pub fn Gaps.is_empty(self) -> Bool { @spans.is_empty() }
+
+pub fn Gaps.add_event(edit self, cpu: Cpu) {
+  @position += 1
+  @silent_since[cpu] = @position
+}
+
+pub fn Gaps.add_loss(edit self, cpu: Cpu?) {
+  start = if cpu is some(known) { @silent_since.get(known) else 0 } else { 0 }
+
+  // The gaps that start no earlier are inside this one.
+  @spans.truncate(@spans.partition_point(gap => gap.start < start))
+  @spans.push(Span { start, end: @position })
+}
+
+// Where the last gap to have started by this position ends, which may be later.
+fn Gaps.last_end(self, position: Size) -> Size? {
+  @spans[..@spans.partition_point(gap => gap.start <= position)].last()?.end
+}
 
 pub type Doubts { spans: Map<Pid, List<Span>> = Map() }  // Each task's are in order.
 
@@ -24,14 +54,14 @@ pub fn Doubts.covers(self, position: Size, event: Event) -> Bool {
 
 // Replays a recording as a worker would, to see which waits would be measured.
 pub type Search {
-  losses: List<Size>,  // Their positions, in order.
+  gaps: Gaps,
   position: Size = 0,
   tasks: TaskTable = Map(),
   wait_starts: Map<Pid, Size> = Map(),
   pub readonly doubts: Doubts = Doubts {},
 }
 
-pub fn Search.new(take losses: List<Size>) -> Search { Search { losses } }
+pub fn Search.new(take gaps: Gaps) -> Search { Search { gaps } }
 
 pub fn Search.add(edit self, event: Event) {
   if event.action is :wakeup(pid) and @tasks.get(pid) is not some(:woken(_)) {
@@ -40,14 +70,10 @@ pub fn Search.add(edit self, event: Event) {
 
   if replay.apply(edit @tasks, event) is some(:response(response)) {
     start = @wait_starts.swap_remove(response.pid) else panic("a measured wait had no wakeup")
-    if @last_loss() is some(end) and start < end {
-      @doubts.spans.get_or_insert(response.pid, []).push(Span { start, end })
+    if @gaps.last_end(@position) is some(end) and start < end {
+      @doubts.spans.get_or_insert(response.pid, []).push(Span { start, end: min(end, @position) })
     }
   }
 
   @position += 1
-}
-
-fn Search.last_loss(self) -> Size? {
-  @losses[..@losses.partition_point(loss => loss <= @position)].last()
 }

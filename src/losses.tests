@@ -2,8 +2,8 @@ import ./events { Action, Departure }
 import ./protocol
 import ./replay { Response }
 
-fn kept_of(events: [Event], losses: [Size]) -> List<Event> {
-  var search = Search.new(copy losses), kept = List<Event>()
+fn kept_of(events: [Event], take gaps: Gaps) -> List<Event> {
+  var search = Search.new(gaps), kept = List<Event>()
   for event in events { search.add(event) }
 
   for position, event in events {
@@ -13,18 +13,21 @@ fn kept_of(events: [Event], losses: [Size]) -> List<Event> {
   kept
 }
 
-// The times of the events that are left out.
+// The times of the events that are left out. A line is CPU 0's unless it ends in one like " on 1".
 fn left_out(lines: [Str]) -> List<Int> {
-  var recorded = List<Event>(), losses = List<Size>()
+  var recorded = List<Event>(), gaps = Gaps.new()
   for line in lines {
-    if line == "lost" {
-      losses.push(recorded.size)
+    (text, place) = line.cut_text(" on ")
+    cpu = (place else "0").to_int().map(number => Cpu(number))
+    if text == "lost" {
+      gaps.add_loss(cpu)
     } else {
-      recorded.push(protocol.parse_event(line) else panic("a bad event"))
+      recorded.push(protocol.parse_event(text) else panic("a bad event"))
+      gaps.add_event(cpu else panic("a bad CPU"))
     }
   }
 
-  kept = kept_of(recorded, losses)
+  kept = kept_of(recorded, gaps)
   recorded.filter(event => not kept.has(event)).map(event => Int(event.time))
 }
 
@@ -45,7 +48,18 @@ test "nothing is left out unless it would be measured across a loss" {
   expect left_out(["switch 1 7 preempted 0", "wakeup 2 7", "lost", switch_in]) == []
 }
 
-// ## Recordings that miss parts of what happened
+test "a wait that ends in a gap loses all of its wakeups, and the task's others are kept" {
+  expect left_out(["wakeup 1 7", "wakeup 2 7", switch_in, "wakeup 51 7", "lost on 1"]) == [1, 2]
+  expect left_out(["wakeup 1 7", "lost", "wakeup 2 7", switch_in, "lost on 1"]) == [1, 2]
+  expect left_out(["wakeup 1 7", switch_in, "exit 51 8 on 1", "lost on 1"]) == []
+}
+
+test "a gap isn't cut short by another loss, and one whose CPU isn't known starts at the start" {
+  expect left_out(["wakeup 1 7", switch_in, "exit 51 8", "lost", "lost on 1", "lost"]) == [1]
+  expect left_out(["wakeup 1 7", switch_in, "lost on ?"]) == [1]
+}
+
+// ## Recordings of one CPU that miss parts of what happened
 
 type FewPids = Int where 1 <= it <= 2
 type Deed = wake | run | leave(Departure) | exit
@@ -62,17 +76,18 @@ fn action_of(step: Step) -> Action {
 
 // Each step happens at the time of its index.
 fn expect_only_true_waits(steps: [Step]) {
-  var recorded = List<Event>(), losses = List<Size>()
+  var recorded = List<Event>(), gaps = Gaps.new()
   for time, step in steps {
     if step.is_lost {
-      losses.push(recorded.size)
+      gaps.add_loss(0)
     } else {
       recorded.push(Event { time, action: action_of(step) })
+      gaps.add_event(0)
     }
   }
 
   whole = replay.replay(Map(), recorded)
-  report = replay.replay(Map(), kept_of(recorded, losses))
+  report = replay.replay(Map(), kept_of(recorded, gaps))
   expect report.ending == whole.ending
 
   // No task is said to have waited while it ran, even if the recording missed that.

@@ -40,7 +40,7 @@ data AnalyzeOptions {
   trace: TraceName,            // the name to keep the recording under
   chunk: ChunkSize = 100_000,  // how many events go in each chunk
   patience: Duration = 60s,    // how long to go on with no chunk added, compared or counted
-  allow_lost: Bool,            // go on past lost events, but measure no wait that spans a loss
+  allow_lost: Bool,            // go on past lost events, but measure no wait in a loss's gap
 } where patience > 0s, "--patience must be more than 0s"
 
 AnalyzeOptions is cli.Cli { file as "FILE", trace as "--trace NAME" }

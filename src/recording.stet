@@ -4,7 +4,7 @@ import io
 import ./events { Event, Pid }
 import ./fingerprint { Fingerprint, Hasher }
 import ./kernel_text { Line, Naming }
-import ./losses { Doubts, Search }
+import ./losses { Doubts, Gaps, Search }
 
 // An event's fields end long before this. The rest of a longer line isn't kept.
 const max_line_start = 64 << 10
@@ -43,26 +43,27 @@ pub fn check(path: Path, chunk_size: Size, allow_lost: Bool) -> Recording {
   if file.stat().kind is not :file { fail Problem.not_a_file }
 
   var reader = file.reader(), tally = Tally { chunk_size }, line_number = 0
-  var recording = Recording { file, chunk_size }, loss_positions = List<Size>()
+  var recording = Recording { file, chunk_size }, gaps = Gaps.new()
   while reader.fill(max_line_start) > 0 {
     line_number += 1
     match next_line(reader) {
-      :event(event, first, second) => {
+      :event(event, cpu, first, second) => {
         recording.keep_name(first)
         if second is some(naming) { recording.keep_name(naming) }
         tally.add(event)
+        gaps.add_event(cpu)
       }
       :buffer_started => {
         recording.start = reader.position()
         recording.left_out += tally.event_count
         tally = Tally { chunk_size }
-        loss_positions.clear()
+        gaps = Gaps.new()
       }
       :unreadable => fail Problem.unreadable(line_number)
-      :lost => {
+      :lost(cpu) => {
         if not allow_lost { fail Problem.lost(line_number) }
         recording.loss_count += 1
-        loss_positions.push(tally.event_count)
+        gaps.add_loss(cpu)
       }
       :other => {}
     }
@@ -72,12 +73,12 @@ pub fn check(path: Path, chunk_size: Size, allow_lost: Bool) -> Recording {
 
   if tally.event_count == 0 { fail Problem.no_events }
   recording.set_chunks(tally)
-  if not loss_positions.is_empty() { recording.leave_out(recording.find_doubts(loss_positions)) }
+  if not gaps.is_empty() { recording.leave_out(recording.find_doubts(gaps)) }
   recording
 }
 
-fn Recording.find_doubts(self, take loss_positions: List<Size>) -> Doubts {
-  var search = Search.new(loss_positions)
+fn Recording.find_doubts(self, take gaps: Gaps) -> Doubts {
+  var search = Search.new(gaps)
   @each_chunk((_, events) => for event in events { search.add(event) })
   search.doubts
 }
@@ -139,7 +140,7 @@ pub fn Recording.each_chunk<E>(self, handle: fn(Size, [Event]) fails E) {
     size = min(@chunk_size, @event_count - number * @chunk_size)
     events.clear()
     while events.size < size and reader.fill(max_line_start) > 0 {
-      if next_line(reader) is :event(event, _, _) {
+      if next_line(reader) is :event(event, _, _, _) {
         if not @doubts.covers(position, event) { events.push(event) }
         position += 1
       }
