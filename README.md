@@ -115,8 +115,9 @@ or counted.
   twice more.
 - It can be of any size. The command keeps two chunks, each task's name and results, and 32 bytes for
   each chunk. Sending 12.6 million events took 15 s and 15 MB for 1,000 tasks, and 48 s and 730 MB
-  for four million tasks in chunks of a million. It also keeps each loss, and each wait that
+  for four million tasks in chunks of a million. It also keeps each loss, and at worst each wait that
   overlaps a gap. With 4,000 of those, the first run took 21 s, and with 4.2 million, 28 s and 145 MB.
+  A task's waits that are left out one after another take the room of one.
 - Only a loss that has a line is known. If the recording ends before a CPU can write one, a wait near
   the end can still be too long.
 - A chunk has to fit in the server's memory. If it gives up on `ERR unavailable`, try smaller ones.

@@ -52,12 +52,20 @@ pub fn Doubts.covers(self, position: Size, event: Event) -> Bool {
   next.start <= position
 }
 
+// One gap can hold most of a recording, so a task's spans are joined where no wakeup that's kept
+// comes between them.
+fn Doubts.add(edit self, pid: Pid, span: Span, can_join: Bool) {
+  edit spans = @spans.get_or_insert(pid, [])
+  if can_join and edit spans.last() is some(last) { last.end = span.end } else { spans.push(span) }
+}
+
 // Replays a recording as a worker would, to see which waits would be measured.
 pub type Search {
   gaps: Gaps,
   position: Size = 0,
   tasks: TaskTable = Map(),
   wait_starts: Map<Pid, Size> = Map(),
+  joinable: Set<Pid> = Set(),  // No wakeup of these has been kept since their last span.
   pub readonly doubts: Doubts = Doubts {},
 }
 
@@ -65,13 +73,17 @@ pub fn Search.new(take gaps: Gaps) -> Search { Search { gaps } }
 
 pub fn Search.add(edit self, event: Event) {
   if event.action is :wakeup(pid) and @tasks.get(pid) is not some(:woken(_)) {
+    if @wait_starts.has(pid) { @joinable.swap_remove(pid) }  // Its last wakeup was never measured.
     @wait_starts[pid] = @position
   }
 
   if replay.apply(edit @tasks, event) is some(:response(response)) {
-    start = @wait_starts.swap_remove(response.pid) else panic("a measured wait had no wakeup")
+    pid = response.pid
+    start = @wait_starts.swap_remove(pid) else panic("a measured wait had no wakeup")
+    can_join = @joinable.swap_remove(pid)
     if @gaps.last_end(@position) is some(end) and start < end {
-      @doubts.spans.get_or_insert(response.pid, []).push(Span { start, end: min(end, @position) })
+      @doubts.add(pid, Span { start, end: min(end, @position) }, can_join)
+      if @position <= end { @joinable.add(pid) }
     }
   }
 

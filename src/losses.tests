@@ -59,6 +59,41 @@ test "a gap isn't cut short by another loss, and one whose CPU isn't known start
   expect left_out(["wakeup 1 7", switch_in, "lost on ?"]) == [1]
 }
 
+test "a task's waits in one gap take one span, unless a wakeup that's kept comes between them" {
+  var gaps = Gaps.new()
+  gaps.position = 300
+  gaps.add_loss(0)
+  var search = Search.new(gaps)
+  for time in 0..100 {
+    for action in [Action.wakeup(7), :switch(none, :sleeping, 7), :switch(7, :sleeping, none)] {
+      search.add(Event { time, action })
+    }
+  }
+
+  expect search.doubts.spans[7].size == 1
+
+  sleep = "switch 50 7 sleeping 0"
+  expect left_out([
+    "wakeup 1 7",
+    switch_in,
+    "wakeup 2 7",
+    sleep,
+    "wakeup 3 7",
+    switch_in,
+    "lost on 1",
+  ]) == [1, 3]
+  expect left_out([
+    "wakeup 1 7",
+    "lost",
+    "wakeup 2 7",
+    switch_in,
+    sleep,
+    "wakeup 3 7",
+    "lost",
+    switch_in,
+  ]) == [1, 3]
+}
+
 // ## Recordings of one CPU that miss parts of what happened
 
 type FewPids = Int where 1 <= it <= 2
