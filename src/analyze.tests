@@ -408,6 +408,20 @@ test "a gap starts after its own CPU's last event, or else with the first event"
   })
 }
 
+test "trace-cmd's notice of a loss refuses the file, and has a gap with --allow-lost" {
+  with_server(() => {
+    start_worker()
+    notice = each("CPU:0 [31 EVENTS DROPPED]", "CPU:0 [EVENTS DROPPED]")
+    text = text_of(file_h).replace("CPU:0 [LOST 31 EVENTS]", notice)
+    refused = analyze_text("--trace q", text)
+    expect_failure(refused, "line 9 ")
+    expect refused.stderr.contains("--allow-lost")
+    expect ask("STATUS q") == "ERR no_trace\n"
+    expect analyze_text("--trace q --chunk 4 --allow-lost", text)
+      == CommandResult { stdout: answer_h }
+  })
+}
+
 // ## Trying again
 
 fn start_analyze(arguments: Str) -> HostProcess {
