@@ -101,7 +101,18 @@ test "only the events that were checked are passed on" {
 
 // ## Lost events
 
-const loss = "CPU:0 [LOST 31 EVENTS]\n"
+// Each way in which a tool tells of a loss.
+type Notice = ftrace | ftrace_without_count | trace_cmd | trace_cmd_without_count | perf
+
+fn Notice.line(self, cpu: Int) -> Text {
+  match self {
+    :ftrace => "CPU:{cpu} [LOST 31 EVENTS]\n"
+    :ftrace_without_count => "CPU:{cpu} [LOST EVENTS]\n"
+    :trace_cmd => "CPU:{cpu} [31 EVENTS DROPPED]\n"
+    :trace_cmd_without_count => "CPU:{cpu} [EVENTS DROPPED]\n"
+    :perf => "a 1 [{cpu.zero_pad(3)}] 1.000000: PERF_RECORD_LOST lost 31\n"
+  }
+}
 
 // Task 7 runs, and goes back to sleep.
 fn run_lines(second: Int) -> Text {
@@ -132,8 +143,10 @@ fn seconds_kept(rows: [LossyRow]) -> List<Int> {
 test "every loss is counted, and refuses the file unless that's allowed" (
   rows: List<LossyRow>,
   chunk_size: SmallSize,
+  notice: Notice,
   allow_lost: Bool,
 ) {
+  loss = notice.line(0)
   var text = ""
   for index, row in rows {
     if row is :loss and not allow_lost {
@@ -203,7 +216,7 @@ fn action_of(step: Step) -> Action? {
 
 // Each step happens at the time of its index. As in a kernel, a CPU only tells of a loss when it
 // next records something, which each does after the last step.
-fn record(steps: [Step]) -> Written {
+fn record(steps: [Step], notice: Notice) -> Written {
   var written = Written {}, last_event = [-1; 3], has_lost = [false; 3]
   last_steps = List.filled_by(3, cpu => Step { cpu, pid: 1, deed: :wake_idle, is_lost: false })
   for time, step in steps + last_steps {
@@ -213,7 +226,7 @@ fn record(steps: [Step]) -> Written {
     }
 
     if replace(edit has_lost[step.cpu], false) {
-      written.text.add("CPU:{step.cpu} [LOST EVENTS]\n")
+      written.text.add(notice.line(step.cpu))
       written.gaps.push(Gap { after: last_event[step.cpu], until: time })
     }
 
@@ -228,8 +241,8 @@ fn record(steps: [Step]) -> Written {
   written
 }
 
-fn expect_only_true_waits(steps: [Step], chunk_size: Size) {
-  written = record(steps)
+fn expect_only_true_waits(steps: [Step], notice: Notice, chunk_size: Size) {
+  written = record(steps, notice)
   if written.events.is_empty() {
     expect checked(written.text, chunk_size, true) fails Problem.no_events
     return
@@ -264,9 +277,10 @@ fn expect_only_true_waits(steps: [Step], chunk_size: Size) {
 
 test "whatever each CPU loses, only true waits are measured, and all that overlap no gap" (
   steps: List<Step>,
+  notice: Notice,
   chunk_size: SmallSize,
 ) {
-  expect_only_true_waits(steps, chunk_size)
+  expect_only_true_waits(steps, notice, chunk_size)
 }
 
 test "so it is for one task on two CPUs, in every order of five steps" {
@@ -278,6 +292,6 @@ test "so it is for one task on two CPUs, in every order of five steps" {
   }
 
   for code in 0..6.pow(5) {
-    expect_only_true_waits(List.filled_by(5, index => choices[code / 6.pow(index) % 6]), 2)
+    expect_only_true_waits(List.filled_by(5, index => choices[code / 6.pow(index) % 6]), :ftrace, 2)
   }
 }
