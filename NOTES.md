@@ -55,7 +55,7 @@ None.
 - The bundled worker never gives up. It reconnects after any failure, or two silent minutes from the
   server, and waits at most 5 s between attempts.
 - `analyze` refuses a file for a bad event even among those that it would leave out, and so it does
-  for a loss, without `--allow-lost`. `CPU:0 [LOST EVENTS]`, with no count, is a loss too.
+  for a loss, without `--allow-lost`.
 - A wakeup is left out only if its wait would otherwise be measured, and tasks keep their other states
   across a loss.
 - A gap goes by the order of the lines, and not by their times. A wakeup that's left out still counts

@@ -86,6 +86,8 @@ that events were lost and there's no `--allow-lost`, or no events are left.
 **Lost events.** With `--allow-lost`, the events before and after a line that says that some were lost
 are analyzed as one trace. The answer's first line then ends with `losses N`, which counts all such
 lines in the file, and may be 0. Unless it is, the recording is incomplete, and may hide a worse wait.
+The lines are ftrace's `CPU:0 [LOST 31 EVENTS]` and trace-cmd's `CPU:0 [31 EVENTS DROPPED]`, with or
+without the count, and perf's `PERF_RECORD_LOST`.
 
 A CPU only writes such a line once it can record again. So a loss's *gap* runs from just after that
 CPU's last event before the line, up to the line. Skipped lines aren't events. If the CPU has had none,

@@ -1,5 +1,5 @@
-// Reads one line of the text that ftrace or `perf script` prints. A task's name can look like any
-// part of a line, and all that tells it apart is that it's short.
+// Reads one line of the text that ftrace, trace-cmd or `perf script` prints. A task's name can
+// look like any part of a line, and all that tells it apart is that it's short.
 must not panic
 
 import ./events { Action, Departure, Event, Nanos, Pid }
@@ -55,13 +55,16 @@ pub fn read_line(line: [u8]) -> Line {
 }
 
 fn read_notice(text: [u8]) -> Line {
-  match text.utf8_lossy().words().list() {
-    ["#####", "CPU", _, "buffer", "started", "####"] => :buffer_started
-    [word, "[LOST", _, "EVENTS]"] | [word, "[LOST", "EVENTS]"] => {
-      :lost(parse_cpu(word.strip_prefix("CPU:") else return :other))
-    }
-    else => :other
+  notice = text.utf8_lossy()
+  cpu = match notice.words().list() {
+    ["#####", "CPU", _, "buffer", "started", "####"] => return :buffer_started
+    [word, "[LOST", _, "EVENTS]"] | [word, "[LOST", "EVENTS]"] => word
+    [word, count, "EVENTS", "DROPPED]"] if count.starts_with("[") => word
+    [word, "[EVENTS", "DROPPED]"] => word
+    else => return :other
   }
+
+  :lost(parse_cpu(cpu.strip_prefix("CPU:") else return :other))
 }
 
 fn kind_of(word: [u8]) -> Kind? {

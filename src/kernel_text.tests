@@ -99,6 +99,7 @@ test "other lines are skipped, whatever they quote" {
     switch_line("S"),
     "##### CPU 1 buffer started ####",
     "CPU:0 [LOST 31 EVENTS]",
+    "CPU:0 [31 EVENTS DROPPED]",
     "PERF_RECORD_LOST lost 31",
   )
   expect read_line("{heading} tracing_mark_write: {quoted}") is :other
@@ -106,6 +107,7 @@ test "other lines are skipped, whatever they quote" {
   line = each(
     "",
     "# tracer: nop",
+    "# [31 EVENTS DROPPED]",
     "# event : name = sched:sched_switch, , id = 4, type = 2",
     "\tffffffff81c0a2f1 __schedule+0x2f1 ([kernel.kallsyms])",
     "  bash-5 [000] d..3. 1.000000: sched_wakeup_fast: comm=a pid=7 prio=120",
