@@ -146,6 +146,22 @@ test "nothing is sent from a file that's refused" {
   })
 }
 
+// From a trace clock that counts ticks.
+const file_j: List<Text> = [
+  "          <idle>-0       [000] d.h3.   3000000: sched_wakeup: comm=sshd pid=7 prio=120 target_cpu=000",
+  "          <idle>-0       [000] d..2.   3000004: sched_switch: prev_comm=swapper/0 prev_pid=0 prev_prio=120 prev_state=R ==> next_comm=sshd next_pid=7 next_prio=120",
+]
+
+test "a file whose clock counts ticks is refused" {
+  with_server(() => {
+    start_worker()
+    refused = analyze_text(each("--trace s", "--trace s --allow-lost"), text_of(file_j))
+    expect_failure(refused, "line 1 ")
+    expect refused.stderr.contains("trace_clock")
+    expect ask("STATUS s") == "ERR no_trace\n"
+  })
+}
+
 test "bad options exit with 2, and a missing file with 1" {
   with_server(() => {
     for arguments in [
