@@ -71,6 +71,33 @@ test "a bad line is refused by its number, even among events that are left out" 
   expect checked(text) fails Problem(found) and found == problem
 }
 
+// The last is skipped, if it can be read.
+const five_events: List<Text> = [
+  "sched_waking: comm=a pid=7 prio=1",
+  "sched_wakeup: comm=a pid=7 prio=1",
+  "sched_wakeup_new: comm=a pid=7 prio=1",
+  "sched:sched_process_exit: comm=a pid=7 prio=1",
+  "sched_switch: prev_comm=a prev_pid=7 prev_prio=1 prev_state=S ==> next_comm=a next_pid=9 next_prio=1",
+  "sched_waking: comm=a pid=0 prio=1",
+]
+
+test "a count of any size is never taken for an event's time, and doesn't matter on other lines" (
+  count: u64,
+  line_number: SmallSize,
+  is_left_out: Bool,
+  allow_lost: Bool,
+) {
+  start = wakeup_line(1).repeat(line_number - 1) + "a-1 [000] d..3. {count}:"
+  ending = if is_left_out { restart + wakeup_line(2) } else { wakeup_line(2) }
+  for event in five_events {
+    expect checked("{start} {event}\n{ending}", 2, allow_lost) fails Problem(found)
+      and "{found}".starts_with("line {line_number} ")
+      and "{found}".contains("trace_clock")
+  }
+
+  expect checked("{start} print: hello\n{ending}", 2, allow_lost) succeeds
+}
+
 test "a task keeps the last name that it's given" {
   recording = checked(wakeup_line(1, "a longer name") + wakeup_line(2, "sh"))
   expect recording.name_of(7) == "sh".bytes and recording.name_of(5) is none
