@@ -54,8 +54,8 @@ None.
 - A connection is closed after ten silent minutes between requests, or one in the middle of a request.
 - The bundled worker never gives up. It reconnects after any failure, or two silent minutes from the
   server, and waits at most 5 s between attempts.
-- `analyze` refuses a file for a bad event even among those that it would leave out, and so it does
-  for a loss, without `--allow-lost`.
+- `analyze` refuses a file for a bad event, or one that's timed in ticks, even if it's pid 0's or would
+  be left out. So it does for a loss, without `--allow-lost`.
 - A wakeup is left out only if its wait would otherwise be measured, and tasks keep their other states
   across a loss.
 - A gap goes by the order of the lines, and not by their times. A wakeup that's left out still counts

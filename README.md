@@ -80,8 +80,9 @@ Any other failure exits with 1, and prints only its reason, on standard error.
 **Reading.** The five events above are read, and other lines are skipped, as are wakeups and exits of
 pid 0. A `prev_state` of `R` or `R+` is preempted, `X` or `Z` is dead, and any other is sleeping. The
 events before the last `##### CPU 3 buffer started ####` are left out, since others among them were
-overwritten. Before anything is sent, a file is refused if one of the five can't be read, a line says
-that events were lost and there's no `--allow-lost`, or no events are left.
+overwritten. Before anything is sent, a file is refused if one of the five can't be read or has a time
+with no decimal point, a line says that events were lost and there's no `--allow-lost`, or no events
+are left.
 
 **Lost events.** With `--allow-lost`, the events before and after a line that says that some were lost
 are analyzed as one trace. The answer's first line then ends with `losses N`, which counts all such
@@ -110,8 +111,9 @@ or counted.
 **Limits.**
 - The fields have to be as the kernel writes them, as in `comm=sshd pid=7 prio=120`. A perf whose
   plugin shortens them to `sshd:7 [120]` makes a file that's refused.
-- A task's name may have 15 bytes, and a pid is at most 4,194,304. A time is in seconds, with up to
-  nine decimals, and at most 9223372036.854775807. So don't use a trace clock that counts cycles.
+- A task's name may have 15 bytes, and a pid is at most 4,194,304. A time is in seconds, with one to
+  nine decimals, and at most 9223372036.854775807. So a `trace_clock` that counts ticks or cycles, such
+  as `counter` or `x86-tsc`, makes a file that's refused.
 - The file has to be a plain one, and not a pipe. It's read three times: to check it, to send it, and
   to compare the trace with it once the results are in. If it lost events, the check reads it up to
   twice more.

@@ -18,6 +18,7 @@ pub type Line =
   | event(Event, cpu: Cpu, first: Naming, second: Naming?)
   | buffer_started   // The events before this were partly overwritten.
   | lost(cpu: Cpu?)  // It's still a loss if its CPU can't be read.
+  | ticks            // The event's time is a count, and not in seconds.
   | unreadable
   | other
 
@@ -77,9 +78,12 @@ fn kind_of(word: [u8]) -> Kind? {
   }
 }
 
-fn read_event(kind: Kind, cpu_digits: [u8], seconds: [u8], fields: [u8]) -> Line? {
+fn read_event(kind: Kind, cpu_digits: [u8], time_word: [u8], fields: [u8]) -> Line? {
   cpu = try parse_cpu(cpu_digits)
-  time = try parse_seconds(try seconds.strip_suffix(":"))
+  stamp = try time_word.strip_suffix(":")
+  if not stamp.is_empty() and stamp.all(byte => byte.is_digit()) { return :ticks }
+
+  time = try parse_seconds(stamp)
   var words = Words { rest: fields }
   if kind is :switch {
     from = try words.take_task("prev_comm=", " prev_pid=", "prev_prio=")
@@ -136,13 +140,9 @@ fn departure_of(state: [u8]) -> Departure? {
 fn parse_cpu(digits: [u8]) -> Cpu? { Cpu.of(try digits.parse_digits(10)) }
 
 fn parse_seconds(text: [u8]) -> Nanos? {
-  (whole, decimals) = text.cut('.')
-  var nanos = try (try whole.parse_digits(10)).checked_mul(nanos_per_second)
-  if decimals is some(digits) {
-    if digits.size > max_decimals { return none }
-    scale = try 10.checked_pow(max_decimals - digits.size)
-    nanos = try nanos.checked_add(try (try digits.parse_digits(10)).checked_mul(scale))
-  }
-
-  Nanos.of(nanos)
+  (whole, some(decimals)) = text.cut('.') else return none
+  if decimals.size > max_decimals { return none }
+  nanos = try (try whole.parse_digits(10)).checked_mul(nanos_per_second)
+  scale = try 10.checked_pow(max_decimals - decimals.size)
+  Nanos.of(try nanos.checked_add(try (try decimals.parse_digits(10)).checked_mul(scale)))
 }

@@ -39,7 +39,7 @@ test "a switch's prev_state says how the task left" {
 
 test "times become nanoseconds exactly" {
   (seconds, time) = each(
-    ("0", 0),
+    ("0.0", 0),
     ("7.5", 7_500_000_000),
     ("100.000010", 100_000_010_000),
     ("9876543.210987653", 9_876_543_210_987_653),
@@ -53,7 +53,9 @@ test "an event with a bad time, CPU or field can't be read" {
   (part, damaged) = each(
     ("1.000000", "1.0000000001"),
     ("1.000000", "9223372036.854775808"),
-    ("1.000000", "9223372037"),
+    ("1.000000", "9223372037.0"),
+    ("1.000000", ""),
+    ("1.000000", "-1"),
     ("1.000000", "-1.0"),
     ("1.000000", "1.-5"),
     ("1.000000", "1."),
@@ -69,6 +71,11 @@ test "an event with a bad time, CPU or field can't be read" {
     ("next_prio=-1", "next_prio=-1x"),
   )
   expect read_line(whole.replace(part, damaged)) is :unreadable
+}
+
+test "a time with no decimal point is a count of ticks, however large" {
+  count = each("0", "9223372037", "18446744073709551616")
+  expect read_line(switch_line("S").replace("1.000000", count)) is :ticks
 }
 
 test "an event that's cut off anywhere after its name can't be read" {

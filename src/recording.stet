@@ -9,13 +9,20 @@ import ./losses { Doubts, Gaps, Search }
 // An event's fields end long before this. The rest of a longer line isn't kept.
 const max_line_start = 64 << 10
 
-pub type Problem = not_a_file | unreadable(line: Int) | lost(line: Int) | no_events | changed
+pub type Problem =
+  | not_a_file
+  | unreadable(line: Int)
+  | ticks(line: Int)
+  | lost(line: Int)
+  | no_events
+  | changed
 
 pub Problem is Shown {
   fn text(self) -> LogLine {
     match self {
       :not_a_file => "the recording is read more than once, so it has to be a plain file"
       :unreadable(line) => "line {line} has an event that can't be read"
+      :ticks(line) => "line {line} has a time that isn't in seconds; set trace_clock to mono"
       :lost(line) => "line {line} says that events were lost; use --allow-lost to go on past it"
       :no_events => "the file has no events to analyze"
       :changed => "the file changed after it was checked"
@@ -60,6 +67,7 @@ pub fn check(path: Path, chunk_size: Size, allow_lost: Bool) -> Recording {
         gaps = Gaps.new()
       }
       :unreadable => fail Problem.unreadable(line_number)
+      :ticks => fail Problem.ticks(line_number)
       :lost(cpu) => {
         if not allow_lost { fail Problem.lost(line_number) }
         recording.loss_count += 1
