@@ -535,6 +535,25 @@ test "each chunk that's counted renews its patience" {
   })
 }
 
+test "with the defaults, it outlasts a worker that's paused" {
+  with_server(() => {
+    _ = host("stuck").start_command("work --server server:8090")
+    wait(1s)
+    host("stuck").pause(10m)
+    start_worker()
+    expect result_of(start_analyze("--trace a --chunk 4 A"), 70s)
+      == CommandResult { stdout: answer_a }
+    host("stuck").kill()
+  })
+}
+
+test "the help gives the default patience and lease" {
+  with_server(() => {
+    expect analyze("--help").stdout.contains("compared or counted (150s by default)")
+    expect host("desk").run_command("serve --help").stdout.contains("issued again (60s by default)")
+  })
+}
+
 test "it stops when its trace is dropped, and doesn't make it again" {
   with_server(() => {
     expect analyze_text("--trace a --chunk 4 --patience 1s", text_of(file_a[..5])).exit_code == 1
