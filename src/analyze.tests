@@ -547,6 +547,35 @@ test "with the defaults, it outlasts a worker that's paused" {
   })
 }
 
+type FewWorkers = Int where 0 <= it <= 2
+
+// Asks until this connection is given a chunk.
+fn take_chunk(connection: Str) {
+  for _ in 0..3 {
+    if write_bytes(connection, "TAKE\n", 31s).bytes().starts_with("CHUNK") { return }
+  }
+
+  panic("no chunk was issued")
+}
+
+test "with the defaults, it outlasts up to two silent workers in a row, on any of its chunks" (
+  silent_counts: [FewWorkers; 3],
+) {
+  with_server(() => {
+    process = start_analyze("--trace a --chunk 4 A")
+    for chunk, count in silent_counts {
+      for number in 0..count { take_chunk("silent {chunk} {number}") }
+
+      take_chunk("healthy")
+      expect process.exit_code() is none
+      expect write_bytes("healthy", "REPORT\nEND\n", 5s).bytes() == "OK\n".bytes
+    }
+
+    expect result_of(process, 5s)
+      == CommandResult { stdout: "events 9 left_out 0 chunks 3 inconsistencies 0\n" }
+  })
+}
+
 test "the help gives the default patience and lease" {
   with_server(() => {
     expect analyze("--help").stdout.contains("compared or counted (150s by default)")
