@@ -105,8 +105,9 @@ a trace that it sent from the same file may be said to be taken.
 default. Run the same command again to carry on where it stopped. If the trace holds anything but
 this file's first chunks, nothing is added, and the name is said to be taken. It tries again while
 the server is full, unavailable, busy or away, and waits until every chunk is counted. It stops if it
-finds its trace dropped, or when `--patience`, by default 60s, passes with no chunk added, compared
-or counted.
+finds its trace dropped, or when `--patience`, by default 150s, passes with no chunk added, compared
+or counted. Keep it longer than the server's `--lease`, or it may give up before a silent worker's
+chunk is issued again. The default outlasts two default leases.
 
 **Limits.**
 - The fields have to be as the kernel writes them, as in `comm=sshd pid=7 prio=120`. A perf whose

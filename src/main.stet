@@ -39,7 +39,7 @@ data AnalyzeOptions {
   server: settings.Peer,       // the server's HOST:PORT
   trace: TraceName,            // the name to keep the recording under
   chunk: ChunkSize = 100_000,  // how many events go in each chunk
-  patience: Duration = 60s,    // how long to go on with no chunk added, compared or counted
+  patience: Duration = 150s,   // how long to go on with no chunk added, compared or counted
   allow_lost: Bool,            // go on past lost events, but measure no wait in a loss's gap
 } where patience > 0s, "--patience must be more than 0s"
 
