@@ -119,6 +119,39 @@ test "perf's recording is analyzed, even if a name is cut in the middle of a cha
   })
 }
 
+// From `perf script --ns -F -tid`.
+const file_k: List<Text> = [
+  "         swapper [002] 77.000000100: sched:sched_waking: comm=[TS_MAIN] pid=42 prio=120 target_cpu=002",
+  "         swapper [002] 77.000000350: sched:sched_switch: prev_comm=swapper/2 prev_pid=0 prev_prio=120 prev_state=R ==> next_comm=[TS_MAIN] next_pid=42 next_prio=120",
+  "       [TS_MAIN] [002] 77.000005000: sched:sched_switch: prev_comm=[TS_MAIN] prev_pid=42 prev_prio=120 prev_state=S ==> next_comm=swapper/2 next_pid=0 next_prio=120",
+]
+
+// From `perf script --ns -F -cpu`.
+const file_l: List<Text> = [
+  "         swapper     0 77.000000100: sched:sched_waking: comm=[1] pid=42 prio=120 target_cpu=002",
+  "             [1]    42 77.000005000: sched:sched_switch: prev_comm=[1] prev_pid=42 prev_prio=120 prev_state=S ==> next_comm=swapper/2 next_pid=0 next_prio=120",
+]
+
+test "perf's text with no pids gets the same numbers, whatever a task is named" {
+  with_server(() => {
+    start_worker()
+    name = each("TS_MAIN", "[TS_MAIN]", "pool [idle]")
+    expect analyze_text("--trace t", text_of(file_k).replace("[TS_MAIN]", name)) == CommandResult {
+      stdout: "events 3 left_out 0 chunks 1 inconsistencies 0\n"
+        + "task 42 count 1 worst 250 at 77.000000100 {name}\n",
+    }
+  })
+}
+
+test "perf's text with no CPUs has no events, whatever a task is named" {
+  with_server(() => {
+    start_worker()
+    name = each("x1x", "[1]", "[TS_MAIN]")
+    expect_failure(analyze_text("--trace u", text_of(file_l).replace("[1]", name)), "no events")
+    expect ask("STATUS u") == "ERR no_trace\n"
+  })
+}
+
 test "events from before a buffer's start are left out" {
   with_server(() => {
     start_worker()
