@@ -129,7 +129,7 @@ const lookalikes: List<Text> = [
   " ", "-", "7", ":", "#", "\t", "\r", "[1]", "[1] ", " 2.0:", " z:", "[1] 2.0: z:", "-1 [1] 2: ",
   " pid=5", " prio=1", " pid=5 prio=1", " prev_pid=5", " next_pid=5", " next_comm=", "comm=",
   " prev_state=R", " ==> ", "sched_waking:", "sched:", "##### CPU 1 ", "CPU:0 [LOST ",
-  "PERF_RECORD_",
+  "PERF_RECORD_", " [x]", " -1/-1",
 ]
 
 type Piece = lookalike(u8) | byte(u8)
@@ -205,6 +205,60 @@ test "no name that's made of three lookalikes changes how a line is read" {
         name = name_of([:lookalike(first), :lookalike(second), :lookalike(third)])
         expect_names_ignored(name, name, name)
       }
+    }
+  }
+}
+
+// The columns that `perf script -F` is asked for.
+data Columns { pids: Pids, has_cpu: Bool, has_mode: Bool, has_time: Bool }
+type Pids = absent | thread | both | unknown
+
+fn perf_heading(columns: Columns, name: [u8]) -> List<u8> {
+  pids = match columns.pids {
+    :absent => ""
+    :thread => "    7 "
+    :both => "    7/8     "
+    :unknown => "   -1 "
+  }
+
+  cpu = if columns.has_cpu { "[002] " } else { "" }
+  mode = if columns.has_mode { "K     " } else { "" }
+  time = if columns.has_time { "    1.000000000: " } else { "" }
+  concat([" ".repeat(16 - name.size), name, " ", pids, cpu, mode, time])
+}
+
+fn expect_name_ignored_in(columns: Columns, name: [u8]) {
+  // With neither, `x [1]` can't be told from `x` on CPU 1.
+  if columns.pids is :absent and not columns.has_cpu { return }
+
+  start = perf_heading(columns, name)
+  wakeup = concat([start, "sched:sched_waking: comm=", name, " pid=9 prio=1 target_cpu=000"])
+  loss = concat([start, "PERF_RECORD_LOST lost 1"])
+  if columns.has_cpu and columns.has_time {
+    expect read_line(wakeup) == :event(at_one_second(:wakeup(9)), 2, Naming { pid: 9, name }, none)
+    expect read_line(loss) == :lost(2)
+    expect read_line(concat([start, "print: ", wakeup])) is :other
+  } else {
+    expect read_line(wakeup) is :other and read_line(loss) is :other
+  }
+}
+
+test "nor does a name, whichever columns perf prints" (columns: Columns, pieces: List<Piece>) {
+  expect_name_ignored_in(columns, name_of(pieces))
+}
+
+test "nor does one that's made of two lookalikes, in any of those layouts" {
+  columns = Columns {
+    pids: each(Pids.all),
+    has_cpu: each(true, false),
+    has_mode: each(false, true),
+    has_time: each(true, false),
+  }
+
+  count = u8(lookalikes.size)
+  for first in 0..count {
+    for second in 0..count {
+      expect_name_ignored_in(columns, name_of([:lookalike(first), :lookalike(second)]))
     }
   }
 }
