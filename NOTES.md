@@ -19,7 +19,8 @@ None.
 9. A restart changes no trace's states, waiting chunks or results, however large it is.
 10. When `analyze` succeeds, the trace holds just the recording's events, once each and in order,
     however often either end was stopped. That's apart from those it counts in `left_out`.
-11. A task's name never changes how a line of a recording is read.
+11. A task's name never changes how a line of a recording is read, but for the limits that README.md
+    gives.
 12. `WORST` gives a wait that was really counted for that task, as long as its worst in `TASKS`, also
     after a restart.
 13. `analyze` accepts a file that lost events only with `--allow-lost`, and no wait that it has

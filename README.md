@@ -115,6 +115,9 @@ chunk is issued again. The default outlasts two default leases.
 - A task's name may have 15 bytes, and a pid is at most 4,194,304. A time is in seconds, with one to
   nine decimals, and at most 9223372036.854775807. So a `trace_clock` that counts ticks or cycles, such
   as `counter` or `x86-tsc`, makes a file that's refused.
+- perf's text needs its CPUs and times, and may leave out its pids. With neither pids nor CPUs, a name
+  such as `x [1]` can't be told from `x` on CPU 1, nor `x [y]` from `x` on a CPU that can't be read. So
+  such a file may be accepted, or refused for one line, though it has no events.
 - The file has to be a plain one, and not a pipe. It's read three times: to check it, to send it, and
   to compare the trace with it once the results are in. If it lost events, the check reads it up to
   twice more.
@@ -251,8 +254,9 @@ file has passed. That the check reads the whole file, and what it refuses, are o
 - The connections and the bundled worker: that they read and write the protocol faithfully, pass the
   right chunk and report to the proved functions, and sort and word the answers. A generated test
   compares the real server and worker with one replay of each whole trace.
-- How `analyze` reads a file, and that a task's name never changes how a line is read, which is tried
-  with generated names in six layouts. The tests' recordings are written by hand or generated.
+- How `analyze` reads a file, and that a task's name never changes how a line is read, but for the limit
+  above. That's tried with generated names in three of ftrace's layouts, and with or without perf's
+  pids, CPUs and times. The tests' recordings are written by hand or generated.
 - That `--allow-lost` counts every loss, measures no wait that overlaps a gap, and keeps the other
   waits that the replay finds. That's tried on generated histories of three CPUs that each lose events.
   The replay can miss a wait after a loss, if its task was running or preempted before the loss.
