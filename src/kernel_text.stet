@@ -26,10 +26,10 @@ type Kind = wakeup | exit | switch
 
 pub fn read_line(line: [u8]) -> Line {
   text = line.trim()
-  var words = Words { rest: skip_name(text) }
+  var words = Words { rest: text }
   while not words.rest.is_empty() {
     word = words.take_word()
-    if not is_in_brackets(word) { continue }
+    if not is_in_brackets(word) or is_in_name(text, words.rest) { continue }
     cpu = word.trim_chars(brackets)
 
     // This may still be part of the task's name, so `words` stays where it is.
@@ -55,17 +55,17 @@ pub fn read_line(line: [u8]) -> Line {
   read_notice(text)
 }
 
-// In perf's text, the name comes just before the pid, or the CPU if there are no pids. It may hold
-// words that look like those too, so this goes on from the last within reach.
-fn skip_name(text: [u8]) -> [u8] {
-  var words = Words { rest: text }, start = text
+// Whether all of the text before `rest` is part of the task's name. In perf's text, the name comes
+// just before the pid, or the CPU if there are no pids. It may hold words that look like those too,
+// so it ends at the last within reach.
+fn is_in_name(text: [u8], rest: [u8]) -> Bool {
+  var words = Words { rest }
   while not words.rest.is_empty() and text.size - words.rest.size <= max_name_size {
-    here = words.rest
     word = words.take_word()
-    if is_in_brackets(word) or is_perf_pid(word) { start = here }
+    if is_in_brackets(word) or is_perf_pid(word) { return true }
   }
 
-  start
+  false
 }
 
 fn is_in_brackets(word: [u8]) -> Bool { word.starts_with("[") and word.ends_with("]") }
