@@ -4,9 +4,9 @@ import runtime
 import tasks
 import server/scenarios {
   CommandResult, HostProcess, checkpoint, close, host, kill, listen_at, power_loss, send_sigterm,
-  start, wait, write_bytes,
+  start, wait,
 }
-import ./main
+import ./scenes { ask, put, put_request, send, start_and_reconnect, start_worker, with_server }
 
 with scenarios
 
@@ -50,18 +50,12 @@ const file_c: List<Text> = [
 
 fn text_of(lines: [Text]) -> Text { lines.join("\n") + "\n" }
 
-fn with_server(scene: fn()) {
-  settings: [Str] = ["serve", "--listen", "0.0.0.0:8090", "--data", "data"]
-  scenarios.run(main.main, settings: settings, () => {
+fn with_desk(scene: fn()) {
+  with_server(() => {
     host("desk").write_file("A", text_of(file_a))
     host("desk").write_file("B", text_of(file_b))
     scene()
-    host("analysis").kill()
   })
-}
-
-fn start_worker() {
-  _ = host("analysis").start_command("work --server server:8090")
 }
 
 fn analyze(arguments: Str) -> CommandResult {
@@ -71,12 +65,6 @@ fn analyze(arguments: Str) -> CommandResult {
 fn analyze_text(options: Str, text: [u8]) -> CommandResult {
   host("desk").write_file("other", text)
   analyze("{options} other")
-}
-
-fn ask(request: Str) -> Text {
-  reply = write_bytes("engineer", "{request}\n", 5s).bytes().utf8_lossy()
-  close("engineer")
-  reply
 }
 
 fn expect_failure(run: CommandResult, reason: Str) {
@@ -90,24 +78,24 @@ expect [0, 1_000, 1_001, 100_000_010_000].map(time => seconds_text(time))
 expect printable([0, 0x1b, 0x1f, ' ', '~', 0x7f, 0xff]) == "??? ~??"
 
 test "ftrace's recording is analyzed, and its worst waits outlast a restart" {
-  with_server(() => {
-    start_worker()
+  with_desk(() => {
+    _ = start_worker()
     expect analyze("--trace a --chunk 4 A") == CommandResult { stdout: answer_a }
 
     worst = "OK\nresponse 9 100000100000 100000400000\nresponse 7 100000010000 100000060000\nEND\n"
     expect ask("WORST a") == worst
     kill()
-    start([])
+    start_and_reconnect()
     expect ask("WORST a") == worst
     send_sigterm()
-    start([])
+    start_and_reconnect()
     expect ask("WORST a") == worst
   })
 }
 
 test "perf's recording is analyzed, even if a name is cut in the middle of a character" {
-  with_server(() => {
-    start_worker()
+  with_desk(() => {
+    _ = start_worker()
     (size, name) = each((2, "caf??"), (1, "caf?"))
     expect analyze_text("--trace b", text_of(file_b).bytes.replace("é", "é".bytes[..size]))
       == CommandResult {
@@ -133,8 +121,8 @@ const file_l: List<Text> = [
 ]
 
 test "perf's text with no pids gets the same numbers, whatever a task is named" {
-  with_server(() => {
-    start_worker()
+  with_desk(() => {
+    _ = start_worker()
     name = each("TS_MAIN", "[TS_MAIN]", "pool [idle]")
     expect analyze_text("--trace t", text_of(file_k).replace("[TS_MAIN]", name)) == CommandResult {
       stdout: "events 3 left_out 0 chunks 1 inconsistencies 0\n"
@@ -144,8 +132,8 @@ test "perf's text with no pids gets the same numbers, whatever a task is named" 
 }
 
 test "perf's text with no CPUs has no events, whatever a task is named" {
-  with_server(() => {
-    start_worker()
+  with_desk(() => {
+    _ = start_worker()
     name = each("x1x", "[1]", "[TS_MAIN]")
     expect_failure(analyze_text("--trace u", text_of(file_l).replace("[1]", name)), "no events")
     expect ask("STATUS u") == "ERR no_trace\n"
@@ -153,8 +141,8 @@ test "perf's text with no CPUs has no events, whatever a task is named" {
 }
 
 test "events from before a buffer's start are left out" {
-  with_server(() => {
-    start_worker()
+  with_desk(() => {
+    _ = start_worker()
     expect analyze_text("--trace c", text_of(file_c)) == CommandResult {
       stdout: "events 2 left_out 1 chunks 1 inconsistencies 0\n"
         + "task 7 count 1 worst 4000 at 3.000000 sshd\n",
@@ -163,7 +151,7 @@ test "events from before a buffer's start are left out" {
 }
 
 test "nothing is sent from a file that's refused" {
-  with_server(() => {
+  with_desk(() => {
     (text, reason) = each<(Text, Str)>(
       (text_of(file_a).trim_suffix(" next_prio=120\n"), "line 11 "),
       (text_of(file_a).replace_first("pid=9", "pid=4194305"), "line 4 "),
@@ -186,8 +174,8 @@ const file_j: List<Text> = [
 ]
 
 test "a file whose clock counts ticks is refused" {
-  with_server(() => {
-    start_worker()
+  with_desk(() => {
+    _ = start_worker()
     refused = analyze_text(each("--trace s", "--trace s --allow-lost"), text_of(file_j))
     expect_failure(refused, "line 1 ")
     expect refused.stderr.contains("trace_clock")
@@ -196,7 +184,7 @@ test "a file whose clock counts ticks is refused" {
 }
 
 test "bad options exit with 2, and a missing file with 1" {
-  with_server(() => {
+  with_desk(() => {
     for arguments in [
       "--trace d --chunk 0 A",
       "--trace d --chunk 1000001 A",
@@ -214,8 +202,8 @@ test "bad options exit with 2, and a missing file with 1" {
 }
 
 test "a trace is carried on only if it holds just the file's first chunks" {
-  with_server(() => {
-    start_worker()
+  with_desk(() => {
+    _ = start_worker()
     for _ in 0..2 {
       expect analyze("--trace a --chunk 4 A") == CommandResult { stdout: answer_a }
     }
@@ -268,8 +256,8 @@ const file_f: List<Text> = [
 fn e_with(line: Text, after: Size) -> Text { text_of(file_e[..after] + [line] + file_e[after..]) }
 
 test "a file that lost events is analyzed only with --allow-lost, also after a restart" {
-  with_server(() => {
-    start_worker()
+  with_desk(() => {
+    _ = start_worker()
     refused = analyze_text("--trace f", text_of(file_e))
     expect_failure(refused, "line 5 ")
     expect refused.stderr.contains("--allow-lost")
@@ -284,14 +272,14 @@ test "a file that lost events is analyzed only with --allow-lost, also after a r
       expect ask("WORST f")
         == "OK\nresponse 9 201000000000 201000200000\nresponse 7 200000010000 200000040000\nEND\n"
       kill()
-      start([])
+      start_and_reconnect()
     }
   })
 }
 
 test "each form of loss is counted, even before a buffer's start" {
-  with_server(() => {
-    start_worker()
+  with_desk(() => {
+    _ = start_worker()
     (text, answer) = each<(Text, Text)>(
       (
         text_of(file_f),
@@ -314,8 +302,8 @@ test "each form of loss is counted, even before a buffer's start" {
 }
 
 test "--allow-lost only adds `losses 0` if nothing was lost" {
-  with_server(() => {
-    start_worker()
+  with_desk(() => {
+    _ = start_worker()
     text = text_of(file_e[..4] + file_e[5..])
     totals = "events 7 left_out 0 chunks 1 inconsistencies 0"
     expect analyze_text("--trace i", text) == CommandResult { stdout: "{totals}\n{tasks_of_e}" }
@@ -325,7 +313,7 @@ test "--allow-lost only adds `losses 0` if nothing was lost" {
 }
 
 test "--allow-lost still refuses an event that can't be read, and a file with no events" {
-  with_server(() => {
+  with_desk(() => {
     (text, reason) = each<(Text, Str)>(
       (text_of(file_e).trim_suffix(" next_prio=120\n"), "line 9 "),
       (text_of(file_e[4..5]), "no events"),
@@ -336,7 +324,7 @@ test "--allow-lost still refuses an event that can't be read, and a file with no
 }
 
 test "--allow-lost takes no value, and is in the help" {
-  with_server(() => {
+  with_desk(() => {
     expect analyze("--trace k --allow-lost=yes A").exit_code == 2
     expect analyze("--help").stdout.contains("--allow-lost  ")
   })
@@ -344,12 +332,12 @@ test "--allow-lost takes no value, and is in the help" {
 
 // sshd ran after 30 microseconds, but that was lost, as were its sleep and its next wakeup.
 test "a switch-in that was lost doesn't become a stall, and a later run carries on" {
-  with_server(() => {
+  with_desk(() => {
     text = text_of(file_e[..2] + file_e[4..7] + file_e[8..])
     options = "--trace l --chunk 2 --patience 5s --allow-lost"
     expect_failure(analyze_text(options, text), "2 of 2 chunks added and 0 counted")
 
-    start_worker()
+    _ = start_worker()
     expect analyze_text(options, text) == CommandResult {
       stdout: "events 3 left_out 1 chunks 2 inconsistencies 1 losses 1\n"
         + "task 9 count 1 worst 200000 at 201.000000 cron\n",
@@ -361,8 +349,8 @@ test "a switch-in that was lost doesn't become a stall, and a later run carries 
 }
 
 test "a task that's woken on both sides of a loss is measured from the later wakeup" {
-  with_server(() => {
-    start_worker()
+  with_desk(() => {
+    _ = start_worker()
     expect analyze_text("--trace m --allow-lost", text_of(file_e[..2] + file_e[4..]))
       == CommandResult {
         stdout: "events 4 left_out 1 chunks 1 inconsistencies 0 losses 1\n"
@@ -410,8 +398,8 @@ const file_i: List<Text> = [
 ]
 
 test "a wait that ends in a gap, before the loss's line, doesn't become a stall" {
-  with_server(() => {
-    start_worker()
+  with_desk(() => {
+    _ = start_worker()
     expect analyze_text("--trace l --allow-lost", text_of(file_g)) == CommandResult {
       stdout: "events 3 left_out 1 chunks 1 inconsistencies 1 losses 1\n"
         + "task 9 count 1 worst 200000 at 300.600000 cron\n",
@@ -424,21 +412,21 @@ test "a wait that ends in a gap, before the loss's line, doesn't become a stall"
 }
 
 test "the waits on either side of a gap are measured, also after a restart" {
-  with_server(() => {
-    start_worker()
+  with_desk(() => {
+    _ = start_worker()
     for _ in 0..2 {
       expect analyze_text("--trace m --chunk 4 --allow-lost", text_of(file_h))
         == CommandResult { stdout: answer_h }
       expect ask("INCONSISTENCIES m") == "OK\ninconsistency 7 400100900000 sleeping\nEND\n"
       kill()
-      start([])
+      start_and_reconnect()
     }
   })
 }
 
 test "a gap starts after its own CPU's last event, or else with the first event" {
-  with_server(() => {
-    start_worker()
+  with_desk(() => {
+    _ = start_worker()
     (cpu, answer) = each<(Str, Text)>(
       (
         "CPU:1",
@@ -458,8 +446,8 @@ test "a gap starts after its own CPU's last event, or else with the first event"
 }
 
 test "trace-cmd's notice of a loss refuses the file, and has a gap with --allow-lost" {
-  with_server(() => {
-    start_worker()
+  with_desk(() => {
+    _ = start_worker()
     notice = each("CPU:0 [31 EVENTS DROPPED]", "CPU:0 [EVENTS DROPPED]")
     text = text_of(file_h).replace("CPU:0 [LOST 31 EVENTS]", notice)
     refused = analyze_text("--trace q", text)
@@ -483,7 +471,7 @@ fn result_of(process: HostProcess, timeout: Duration) -> CommandResult {
 }
 
 test "it gives up when no worker comes, and a later run waits for the server and carries on" {
-  with_server(() => {
+  with_desk(() => {
     since = checkpoint()
     expect_failure(
       analyze("--trace a --chunk 4 --patience 2s A"),
@@ -496,7 +484,7 @@ test "it gives up when no worker comes, and a later run waits for the server and
     process = start_analyze("--trace a --chunk 4 A")
     wait(2s)
     start([])
-    start_worker()
+    _ = start_worker()
     expect result_of(process, 5s) == CommandResult { stdout: answer_a }
   })
 }
@@ -513,7 +501,7 @@ fn begin(trouble: Trouble) {
 }
 
 test "it gives up on time, whatever is wrong with the server" {
-  with_server(() => {
+  with_desk(() => {
     (trouble, reason) = each(
       (Trouble.no_server, "refused"),
       (Trouble.no_memory, "ERR unavailable"),
@@ -530,7 +518,7 @@ test "it gives up on time, whatever is wrong with the server" {
 }
 
 test "it outlasts trouble that ends within its patience" {
-  with_server(() => {
+  with_desk(() => {
     trouble = each(Trouble.all)
     begin(trouble)
     process = start_analyze("--trace a --chunk 4 A")
@@ -538,24 +526,24 @@ test "it outlasts trouble that ends within its patience" {
     runtime.simulate_memory_shortage(false)
     scenarios.heal_network()
     if trouble is :no_server { start([]) }
-    start_worker()
+    _ = start_worker()
     expect result_of(process, 15s) == CommandResult { stdout: answer_a }
   })
 }
 
 test "it connects again when a power failure leaves its connection silent" {
-  with_server(() => {
+  with_desk(() => {
     process = start_analyze("--trace a --chunk 4 A")
     wait(1s)
     power_loss()
     start([])
-    start_worker()
+    _ = start_worker()
     expect result_of(process, 35s) == CommandResult { stdout: answer_a }
   })
 }
 
 test "each chunk that's counted renews its patience" {
-  with_server(() => {
+  with_desk(() => {
     process = start_analyze("--trace a --chunk 1 --patience 2s A")
     for _ in 0..9 {
       wait(1500ms)
@@ -569,11 +557,11 @@ test "each chunk that's counted renews its patience" {
 }
 
 test "with the defaults, it outlasts a worker that's paused" {
-  with_server(() => {
-    _ = host("stuck").start_command("work --server server:8090")
+  with_desk(() => {
+    _ = start_worker("stuck")
     wait(1s)
     host("stuck").pause(10m)
-    start_worker()
+    _ = start_worker()
     expect result_of(start_analyze("--trace a --chunk 4 A"), 70s)
       == CommandResult { stdout: answer_a }
     host("stuck").kill()
@@ -585,7 +573,7 @@ type FewWorkers = Int where 0 <= it <= 2
 // Asks until this connection is given a chunk.
 fn take_chunk(connection: Str) {
   for _ in 0..3 {
-    if write_bytes(connection, "TAKE\n", 31s).bytes().starts_with("CHUNK") { return }
+    if send(connection, "TAKE\n", 31s).starts_with("CHUNK") { return }
   }
 
   panic("no chunk was issued")
@@ -594,14 +582,14 @@ fn take_chunk(connection: Str) {
 test "with the defaults, it outlasts up to two silent workers in a row, on any of its chunks" (
   silent_counts: [FewWorkers; 3],
 ) {
-  with_server(() => {
+  with_desk(() => {
     process = start_analyze("--trace a --chunk 4 A")
     for chunk, count in silent_counts {
       for number in 0..count { take_chunk("silent {chunk} {number}") }
 
       take_chunk("healthy")
       expect process.exit_code() is none
-      expect write_bytes("healthy", "REPORT\nEND\n", 5s).bytes() == "OK\n".bytes
+      expect send("healthy", "REPORT\nEND\n", 5s) == "OK\n"
     }
 
     expect result_of(process, 5s)
@@ -610,14 +598,14 @@ test "with the defaults, it outlasts up to two silent workers in a row, on any o
 }
 
 test "the help gives the default patience and lease" {
-  with_server(() => {
+  with_desk(() => {
     expect analyze("--help").stdout.contains("compared or counted (150s by default)")
     expect host("desk").run_command("serve --help").stdout.contains("issued again (60s by default)")
   })
 }
 
 test "it stops when its trace is dropped, and doesn't make it again" {
-  with_server(() => {
+  with_desk(() => {
     expect analyze_text("--trace a --chunk 4 --patience 1s", text_of(file_a[..5])).exit_code == 1
     runtime.simulate_memory_shortage(each(false, true))
     process = start_analyze("--trace a --chunk 4 A")
@@ -633,13 +621,13 @@ test "it stops when its trace is dropped, and doesn't make it again" {
 fn answer_with(replies: [Text]) {
   for reply in replies {
     listen_at("stand-in", 9000)
-    expect write_bytes("stand-in", "", 2s).bytes() == "STATUS a\n".bytes
-    _ = write_bytes("stand-in", reply, 1ms)
+    expect send("stand-in", "", 2s) == "STATUS a\n"
+    _ = send("stand-in", reply, 1ms)
   }
 }
 
 test "it tries again after full, unavailable, busy or half a reply, and after nothing else" {
-  with_server(() => {
+  with_desk(() => {
     process = host("desk").start_command("analyze --server server:9000 --trace a A")
     answer_with(["ERR full\n", "ERR unavailable\n", "ERR busy\n", "OK done 1", "ERR malformed\n"])
     expect_failure(result_of(process, 1s), "ERR malformed")
@@ -657,27 +645,26 @@ const chunks_of_a: List<Text> = [
   "switch 100000750000 0 preempted 7\n",
 ]
 
-fn put(number: Int, events: Str) -> Text { ask("PUT a {number}\n{events}END") }
-
 test "it prints nothing of a trace that took its own one's place, whichever chunk differs" {
-  with_server(() => {
+  with_desk(() => {
     process = start_analyze("--trace a --chunk 4 A")
     wait(1s)
     host("desk").pause(5s)
     expect ask("DROP a") == "OK\n"
     changed = each(0..3)
     for number, events in chunks_of_a {
-      expect put(number, if number == changed { "exit 5 7\n{events}" } else { events }) == "OK\n"
+      expect put("a", number, if number == changed { "exit 5 7\n{events}" } else { events })
+        == "OK\n"
     }
 
-    start_worker()
+    _ = start_worker()
     expect_failure(result_of(process, 10s), "name is taken")
   })
 }
 
 test "it adds nothing to a trace that took its own one's place while it waited to try again" {
-  with_server(() => {
-    expect put(0, chunks_of_a[0]) == "OK\n"
+  with_desk(() => {
+    expect put("a", 0, chunks_of_a[0]) == "OK\n"
     runtime.simulate_memory_shortage(true)
     process = start_analyze("--trace a --chunk 4 A")
     wait(1s)
@@ -685,30 +672,29 @@ test "it adds nothing to a trace that took its own one's place while it waited t
     runtime.simulate_memory_shortage(false)
     if each(false, true) {
       kill()
-      start([])
+      start_and_reconnect()
     }
 
     expect ask("DROP a") == "OK\n"
-    expect put(0, "exit 5 7\n") == "OK\n"
+    expect put("a", 0, "exit 5 7\n") == "OK\n"
     expect_failure(result_of(process, 10s), "name is taken")
     expect ask("STATUS a") == "OK done 0 of 1 inconsistencies 0\n"
   })
 }
 
 test "a trace whose first chunk can't be compared isn't taken for this file's" {
-  with_server(() => {
+  with_desk(() => {
     listen_at("stand-in", 9000)
     process = host("desk").start_command("analyze --server server:9000 --trace a A")
-    expect write_bytes("stand-in", "", 2s).bytes() == "STATUS a\n".bytes
-    expect write_bytes("stand-in", "OK done 1 of 1 inconsistencies 0\n", 2s).bytes()
-      == "PUT a 0\nEND\n".bytes
-    expect write_bytes("stand-in", "ERR exists\n", 2s).bytes().is_empty()
+    expect send("stand-in", "", 2s) == "STATUS a\n"
+    expect send("stand-in", "OK done 1 of 1 inconsistencies 0\n", 2s) == "PUT a 0\nEND\n"
+    expect send("stand-in", "ERR exists\n", 2s).is_empty()
     expect_failure(result_of(process, 1s), "name is taken")
   })
 }
 
 test "a slow server is waited for, and a chunk that's added during the last comparison is noticed" {
-  with_server(() => {
+  with_desk(() => {
     listen_at("stand-in", 9000)
     process =
       host("desk").start_command("analyze --server server:9000 --trace a --chunk 4 --patience 3s A")
@@ -717,22 +703,22 @@ test "a slow server is waited for, and a chunk that's added during the last comp
       ("STATUS a\n", "ERR no_trace\n"),
       ("STATUS a\n", "ERR no_trace\n"),
     ]
-    for number, events in chunks_of_a { turns.push(("PUT a {number}\n{events}END\n", "OK\n")) }
+    for number, events in chunks_of_a { turns.push((put_request("a", number, events), "OK\n")) }
 
     turns.push(("STATUS a\n", finished))
     turns.push(("TASKS a\n", "OK\nEND\n"))
     turns.push(("WORST a\n", "OK\nEND\n"))
     turns.push(("STATUS a\n", finished))
     for number, events in chunks_of_a {
-      turns.push(("PUT a {number}\n{events}END\n", "ERR exists\n"))
+      turns.push((put_request("a", number, events), "ERR exists\n"))
     }
 
     turns.push(("STATUS a\n", "OK done 3 of 4 inconsistencies 0\n"))
-    var received = write_bytes("stand-in", "", 2s)
+    var received = send("stand-in", "", 2s)
     for (request, reply) in turns {
-      expect received.bytes().utf8_lossy() == request
+      expect received == request
       wait(1s)
-      received = write_bytes("stand-in", reply, 2s)
+      received = send("stand-in", reply, 2s)
     }
 
     expect_failure(result_of(process, 1s), "name is taken")
@@ -741,17 +727,18 @@ test "a slow server is waited for, and a chunk that's added during the last comp
 
 fn expect_trace_is_a() {
   expect ask("STATUS a") == "OK done 3 of 3 inconsistencies 0\n"
-  for number, events in chunks_of_a { expect put(number, events) == "ERR exists\n" }
+  for number, events in chunks_of_a { expect put("a", number, events) == "ERR exists\n" }
 }
 
 test "of the commands that race for a name, only those with the winner's file succeed" {
-  with_server(() => {
-    start_worker()
+  with_desk(() => {
+    _ = start_worker()
     host("desk").write_file("twin", text_of(file_a).replace("100.000600", "100.000601"))
     files: List<Text> = ["A", "twin", "A", "twin"]
     runs = simulate(only: [], () => tasks.map(files, file => analyze("--trace a --chunk 4 {file}")))
 
-    winner = if put(1, chunks_of_a[1]) == "ERR exists\n" { "A" } else { "twin" }
+    winner = if put("a", 1, chunks_of_a[1]) == "ERR exists\n" { "A" } else { "twin" }
+    close("engineer")  // The server has closed it, if the chunk differed.
     for index, run in runs {
       if files[index] == winner {
         expect run == CommandResult { stdout: answer_a }
@@ -765,8 +752,8 @@ test "of the commands that race for a name, only those with the winner's file su
 }
 
 test "whatever fails at either end, a run that succeeds is right, and a later one finishes" {
-  with_server(() => {
-    start_worker()
+  with_desk(() => {
+    _ = start_worker()
     first = simulate(() => analyze("--trace a --chunk 4 --patience 10s A"))
     if first.exit_code == 0 {
       expect first.stdout == answer_a
@@ -775,7 +762,7 @@ test "whatever fails at either end, a run that succeeds is right, and a later on
       expect not first.stderr.contains("taken") and not first.stderr.contains("dropped")
     }
 
-    start_worker()  // A fault may have killed the first.
+    _ = start_worker()  // A fault may have killed the first.
     expect analyze("--trace a --chunk 4 A") == CommandResult { stdout: answer_a }
     expect_trace_is_a()
   })
@@ -800,22 +787,22 @@ fn write_earlier_data() {
 }
 
 test "a worst wait that an earlier build counted has no time until a longer one comes" {
-  with_server(() => {
+  with_desk(() => {
     send_sigterm()
     write_earlier_data()
     start([])
-    start_worker()
+    _ = start_worker()
     expect ask("STATUS a") == "OK done 1 of 1 inconsistencies 0\n"
     expect analyze("--trace a --chunk 4 A")
       == CommandResult { stdout: answer_a.replace("at 100.000010", "at unknown") }
 
-    if each(false, true) { start([]) }
+    if each(false, true) { start_and_reconnect() }
     known = "response 9 100000100000 100000400000\n"
     expect ask("WORST a") == "OK\n{known}END\n"
 
     longer =
       "switch 100000800000 7 sleeping 0\nwakeup 100000900000 7\nswitch 100000950001 0 preempted 7\n"
-    expect put(3, longer) == "OK\n"
+    expect put("a", 3, longer) == "OK\n"
     wait(5s)
     expect ask("WORST a") == "OK\n{known}response 7 100000900000 100000950001\nEND\n"
   })

@@ -1,8 +1,8 @@
 // Runs a trace through the real server while it crashes, loses power and has a bad disk, and while
 // workers vanish. The workers here are scripted, so that the test sees all that they're sent.
 import tasks
-import server/scenarios { becomes_true, close, host, write_bytes }
-import ./main
+import server/scenarios { becomes_true, close }
+import ./scenes { put_request, send, start_worker, with_server }
 
 // Task 7's first wait spans all three chunks, so it's only measured if the states are passed on.
 const chunks: List<Text> = [
@@ -53,31 +53,27 @@ fn History.is_in_order(self) -> Bool {
 
 with scenarios, Witness = History {}
 
-fn with_server(scene: fn()) {
-  settings: [Str] = ["serve", "--listen", "0.0.0.0:8090", "--data", "data", "--lease", "2s"]
-  scenarios.run(main.main, settings: settings, scene)
-}
+// A client here waits for longer than a lease, so it can be given the chunk that a slow worker
+// holds.
+const short_lease: [Str] = ["--lease", "2s"]
+const reply_time = 3s
 
-fn send(connection: Str, text: Str) -> Text {
-  write_bytes(connection, text, 3s).bytes().utf8_lossy()
-}
-
-fn put(connection: Str, number: Int) -> Text {
-  send(connection, "PUT boot {number}\n{chunks[number]}END\n")
+fn send_chunk(connection: Str, number: Int) -> Text {
+  send(connection, put_request("boot", number, chunks[number]), reply_time)
 }
 
 type Habit = prompt | slow | vanishing
 
 fn take_turn(name: Str, habit: Habit) {
   known_done = Witness.done()
-  (heading, rest) = send(name, "TAKE\n").cut('\n')
+  (heading, rest) = send(name, "TAKE\n", reply_time).cut('\n')
   if heading.strip_prefix("CHUNK boot ") is some(digits) {
     number = Size.of(digits.to_int() else -1) else panic("a bad chunk number")
     Witness.saw_release(Release { number, body: rest else "", known_done })
     if habit is :slow { _ = tasks.sleep(4s) }
     if habit is not :vanishing {
       Witness.will_report(number)
-      reply = send(name, "REPORT\n{ending_states[number]}{findings[number]}END\n")
+      reply = send(name, "REPORT\n{ending_states[number]}{findings[number]}END\n", reply_time)
       if reply is "OK\n" | "ERR counted\n" { Witness.saw_confirmation(number) }
     }
   }
@@ -86,15 +82,16 @@ fn take_turn(name: Str, habit: Habit) {
 }
 
 fn expect_each_chunk_counted_once() {
-  expect send("reader", "STATUS boot\n") == "OK done 3 of 3 inconsistencies 1\n"
-  expect send("reader", "TASKS boot\n")
+  expect send("reader", "STATUS boot\n", reply_time) == "OK done 3 of 3 inconsistencies 1\n"
+  expect send("reader", "TASKS boot\n", reply_time)
     == "OK\ntask 7 count 1 worst 50\ntask 8 count 1 worst 2\nEND\n"
-  expect send("reader", "WORST boot\n") == "OK\nresponse 7 100 150\nresponse 8 110 112\nEND\n"
+  expect send("reader", "WORST boot\n", reply_time)
+    == "OK\nresponse 7 100 150\nresponse 8 110 112\nEND\n"
 }
 
 test "whatever fails, no chunk is released ahead of its predecessor's states, or counted twice" {
-  with_server(() => {
-    for number in 0..chunks.size { expect put("engineer", number) == "OK\n" }
+  with_server(short_lease, () => {
+    for number in 0..chunks.size { expect send_chunk("engineer", number) == "OK\n" }
 
     always(
       () => Witness.is_in_order(),
@@ -112,24 +109,24 @@ test "whatever fails, no chunk is released ahead of its predecessor's states, or
 }
 
 test "whatever fails, a confirmed chunk is kept, and real workers finish the trace" {
-  with_server(() => {
+  with_server(short_lease, () => {
     replies = simulate(() => {
-      for _ in 0..2 {
-        _ = host("analysis").start_command("work --server server:8090")
-      }
+      for _ in 0..2 { _ = start_worker() }
 
-      List.filled_by(chunks.size, number => put("engineer-{number}", number))
+      List.filled_by(chunks.size, number => send_chunk("engineer-{number}", number))
     })
 
     for number, reply in replies {
-      again = put("retry", number)
+      again = send_chunk("retry", number)
       expect again == "ERR exists\n" or (again == "OK\n" and reply != "OK\n")
     }
 
     // A fault may have killed both workers.
-    _ = host("analysis").start_command("work --server server:8090")
-    expect becomes_true(20s, () => send("reader", "STATUS boot\n").starts_with("OK done 3"))
+    _ = start_worker()
+    expect becomes_true(
+      20s,
+      () => send("reader", "STATUS boot\n", reply_time).starts_with("OK done 3"),
+    )
     expect_each_chunk_counted_once()
-    host("analysis").kill()
   })
 }

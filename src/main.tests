@@ -4,21 +4,9 @@ import server/scenarios {
   checkpoint, close, power_loss, send_sigterm, set_disk_fault, start, wait, write_bytes,
   write_bytes_until,
 }
+import ./scenes { ask, put, send, start_and_reconnect, start_worker, with_server }
 
 with scenarios
-
-fn with_server(scene: fn()) {
-  scenarios.run(main, settings: ["serve", "--listen", "0.0.0.0:8090", "--data", "data"], scene)
-}
-
-// Sends text on the named connection, which stays open, and returns what arrives within a second.
-fn send(connection: Str, text: Str) -> Text {
-  write_bytes(connection, text, 1s).bytes().utf8_lossy()
-}
-
-fn put(name: Str, number: Int, events: Str) -> Text {
-  send("engineer", "PUT {name} {number}\n{events}END\n")
-}
 
 test "a trace's chunks are added in order, and each only once" {
   with_server(() => {
@@ -71,7 +59,7 @@ test "a confirmed chunk survives a power failure and a shutdown" {
 test "a chunk that can't be saved isn't confirmed" {
   with_server(() => {
     set_disk_fault(:full)
-    expect write_bytes("engineer", "PUT boot 0\nEND\n", 30s).bytes() == "ERR unavailable\n"
+    expect send("engineer", "PUT boot 0\nEND\n", 30s) == "ERR unavailable\n"
     set_disk_fault(:ok)
     wait(10s)
     expect put("boot", 0, "") == "OK\n"
@@ -327,8 +315,6 @@ test "a report that's refused for lack of memory is counted once there's room" {
 
 // ## Queries
 
-fn ask(request: Str) -> Text { send("engineer", "{request}\n") }
-
 test "an engineer sees the results so far while the run goes on" {
   with_server(() => {
     expect ask("STATUS boot") == "ERR no_trace\n"
@@ -444,8 +430,7 @@ test "a worker is cut off ten minutes after its lease, or after one silent minut
 }
 
 test "--lease sets when a chunk is issued again, and how long its first worker may report" {
-  settings: [Str] = ["serve", "--listen", "0.0.0.0:8090", "--data", "data", "--lease", "5m"]
-  scenarios.run(main, settings: settings, () => {
+  with_server(["--lease", "5m"], () => {
     put_boot_trace()
     expect send("ann", "TAKE\n") == first_chunk
     wait(5m - 3s)
@@ -458,11 +443,6 @@ test "--lease sets when a chunk is issued again, and how long its first worker m
 
 // ## The real worker
 
-// Workers have a machine of their own, so that a crash of the server's spares them.
-fn start_worker() -> scenarios.HostProcess {
-  scenarios.host("analysis").start_command("work --server server:8090")
-}
-
 test "real workers carry a wait across chunks, and report an inconsistency" {
   with_server(() => {
     workers = [start_worker(), start_worker()]
@@ -474,10 +454,7 @@ test "real workers carry a wait across chunks, and report an inconsistency" {
     expect ask("STATUS boot") == "OK done 3 of 3 inconsistencies 1\n"
     expect ask("TASKS boot") == "OK\ntask 7 count 1 worst 50\nEND\n"
     expect ask("INCONSISTENCIES boot") == "OK\ninconsistency 8 160 sleeping\nEND\n"
-    for process in workers {
-      expect process.stderr() == ""
-      process.signal(:kill)
-    }
+    for process in workers { expect process.stderr() == "" }
   })
 }
 
@@ -493,20 +470,18 @@ test "a real worker carries on after the server restarts" {
     wait(5s)
     expect send("later", "TASKS boot\n") == "OK\ntask 7 count 1 worst 50\nEND\n"
     expect process.stderr().contains("reconnecting")
-    process.signal(:kill)
   })
 }
 
 test "the waits of 5,000 tasks are all measured across a restart" {
   with_server(() => {
-    process = start_worker()
+    _ = start_worker()
     pids = List.filled_by(5_000, index => index + 1)
     expect put("wide", 0, pids.map(pid => "wakeup 100 {pid}\n").join("")) == "OK\n"
     wait(5s)
     expect ask("STATUS wide") == "OK done 1 of 1 inconsistencies 0\n"
     send_sigterm()
-    start([])
-    close("engineer")
+    start_and_reconnect()
 
     expect put("wide", 1, pids.map(pid => "switch 150 0 preempted {pid}\n").join("")) == "OK\n"
     wait(10s)
@@ -515,13 +490,12 @@ test "the waits of 5,000 tasks are all measured across a restart" {
     expected = "OK\n{tasks_seen}END\n"
     reply = write_bytes_until("engineer", "TASKS wide\n", 5s, _ => false)
     expect reply.bytes().utf8_lossy() == expected
-    process.signal(:kill)
   })
 }
 
 test "a real worker is back within 5 s, however long the server was away" {
   with_server(() => {
-    process = start_worker()
+    _ = start_worker()
     expect put("boot", 0, "") == "OK\n"
     scenarios.kill()
     wait(each(3m, 3m + 2s, 3m + 4s))
@@ -530,7 +504,6 @@ test "a real worker is back within 5 s, however long the server was away" {
     expect send("later", "PUT boot 1\nEND\n") == "OK\n"
     wait(5s)
     expect send("later", "STATUS boot\n") == "OK done 2 of 2 inconsistencies 0\n"
-    process.signal(:kill)
   })
 }
 
@@ -549,7 +522,6 @@ test "a real worker reconnects after two minutes of silence from the server" {
     expect put("boot", 1, "") == "OK\n"
     wait(15s)
     expect ask("STATUS boot") == "OK done 2 of 2 inconsistencies 0\n"
-    process.signal(:kill)
   })
 }
 
@@ -573,7 +545,7 @@ fn expect_differs(text: Str) {
 
 test "a second recording under the same name is refused until the first is dropped" {
   with_server(() => {
-    process = start_worker()
+    _ = start_worker()
     second_recording =
       "PUT boot 0\nwakeup 9000 7\nEND\nPUT boot 1\nswitch 9005 0 preempted 7\nEND\n"
     expect put("boot", 0, "wakeup 100 7\n") == "OK\n"
@@ -589,7 +561,6 @@ test "a second recording under the same name is refused until the first is dropp
     expect send("engineer", second_recording) == "OK\nOK\n"
     wait(1s)
     expect ask("TASKS boot") == "OK\ntask 7 count 1 worst 5\nEND\n"
-    process.signal(:kill)
   })
 }
 
@@ -612,15 +583,14 @@ test "a chunk is compared wherever its first copy is, after any restart, and wit
     interruption = each(Interruption.all)
     if interruption is not :nothing {
       if interruption is :kill { scenarios.kill() } else { send_sigterm() }
-      start([])
-      close("engineer")
+      start_and_reconnect()
     }
 
     shortage = each(Shortage.all)
     if shortage is :memory { runtime.simulate_memory_shortage(true) }
     if shortage is :disk { set_disk_fault(:full) }
     if shortage is not :nothing {
-      expect write_bytes("engineer", "PUT pair 1\nEND\n", 30s).bytes() == "ERR unavailable\n"
+      expect send("engineer", "PUT pair 1\nEND\n", 30s) == "ERR unavailable\n"
     }
 
     before = ask("STATUS pair") + ask("TASKS pair")
@@ -656,10 +626,9 @@ test "of the senders that race for a chunk's number, only those with the winner'
     expect (replies[winner] + replies[winner + 1]).lines().sorted()
       == ["ERR exists", "ERR exists", "OK", "OK"]
 
-    process = start_worker()
+    _ = start_worker()
     wait(1s)
     expect ask("TASKS boot") == "OK\ntask 7 count 1 worst 5\nEND\n"
-    process.signal(:kill)
   })
 }
 
@@ -667,7 +636,7 @@ test "a chunk that can't be compared closes the connection, so the next one isn'
   with_server(() => {
     expect put("boot", 0, "wakeup 100 7\n") == "OK\n"
     set_disk_fault(:error)
-    expect write_bytes("other", "PUT idle 0\nEND\n", 30s).bytes() == "ERR unavailable\n"
+    expect send("other", "PUT idle 0\nEND\n", 30s) == "ERR unavailable\n"
 
     if each(false, true) { runtime.simulate_memory_shortage(true) }
     second_recording = "PUT boot 0\nwakeup 9000 7\nEND\nPUT boot 1\nEND\n"

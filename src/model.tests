@@ -1,10 +1,10 @@
 // Runs generated requests through the real server and a real worker, and compares every answer with
 // one replay of each whole trace. This covers the sessions and messages between the proved parts.
-import server/scenarios { close, host, kill, power_loss, send_sigterm, start, wait, write_bytes }
+import server/scenarios { close, kill, power_loss, send_sigterm, wait }
 import ./events { Departure }
-import ./main
 import ./protocol
 import ./replay { Report }
+import ./scenes { ask, put, put_request, send, start_and_reconnect, start_worker, with_server }
 
 with scenarios
 
@@ -64,8 +64,6 @@ fn changed(first: [Line], change: Change) -> List<Line> {
   lines
 }
 
-fn send(text: Str) -> Text { write_bytes("engineer", text, 1s).bytes().utf8_lossy() }
-
 fn times_of(whole: Report, pid: Int) -> List<Int> {
   whole.responses.filter(each => each.pid == pid).map(each => each.running_at - each.woken_at)
 }
@@ -110,23 +108,23 @@ fn expect_answers(name: Str, model: ModelTrace) {
 
   whole = replay.replay(Map(), events)
   progress = "done {model.chunks.size} of {model.chunks.size}"
-  expect send("STATUS {name}\n") == "OK {progress} inconsistencies {whole.inconsistencies.size}\n"
-  expect send("TASKS {name}\n") == "OK\n{expected_tasks(whole)}END\n"
-  expect send("WORST {name}\n") == "OK\n{expected_worst(whole)}END\n"
+  expect ask("STATUS {name}") == "OK {progress} inconsistencies {whole.inconsistencies.size}\n"
+  expect ask("TASKS {name}") == "OK\n{expected_tasks(whole)}END\n"
+  expect ask("WORST {name}") == "OK\n{expected_worst(whole)}END\n"
   for pid in 1..=2 {
-    expect send("HISTOGRAM {name} {pid}\n") == "OK\n{expected_buckets(times_of(whole, pid))}END\n"
+    expect ask("HISTOGRAM {name} {pid}") == "OK\n{expected_buckets(times_of(whole, pid))}END\n"
   }
 
   found =
     whole.inconsistencies.map(each => "inconsistency {each.pid} {each.time} {each.cause.name}\n")
-  expect send("INCONSISTENCIES {name}\n") == "OK\n{found.join("")}END\n"
+  expect ask("INCONSISTENCIES {name}") == "OK\n{found.join("")}END\n"
 }
 
 fn expect_all_answers(traces: Map<Name, ModelTrace>) {
   for name in Name.all {
     match traces.get(name) {
       some(model) => expect_answers(name.name, model)
-      none => expect send("STATUS {name.name}\n") == "ERR no_trace\n"
+      none => expect ask("STATUS {name.name}") == "ERR no_trace\n"
     }
   }
 }
@@ -135,19 +133,18 @@ fn expect_all_answers(traces: Map<Name, ModelTrace>) {
 fn put_again(name: Str, model: ModelTrace, number: Int, change: Change, is_respelled: Bool) {
   lines = changed(model.chunks[number], change)
   body = lines.map(line => if is_respelled { respelled(line) } else { text_of(line) }).join("")
-  request = "PUT {name} {number}\n{body}END\n"
   if lines == model.chunks[number] {
-    expect send(request) == "ERR exists\n"
+    expect put(name, number, body) == "ERR exists\n"
   } else {
-    expect send("{request}PUT {name} {model.chunks.size}\nEND\n") == "ERR differs\n"
+    both = put_request(name, number, body) + put_request(name, model.chunks.size, "")
+    expect send("engineer", both) == "ERR differs\n"
     close("engineer")
   }
 }
 
 fn run_steps(steps: [Step]) {
-  settings: [Str] = ["serve", "--listen", "0.0.0.0:8090", "--data", "data"]
-  scenarios.run(main.main, settings: settings, () => {
-    worker = host("analysis").start_command("work --server server:8090")
+  with_server(() => {
+    _ = start_worker()
     var traces = Map<Name, ModelTrace>()
     expect_all_answers(traces)
     for step in steps {
@@ -155,7 +152,7 @@ fn run_steps(steps: [Step]) {
         :put(name, lines) => {
           edit model = traces.get_or_insert(name, ModelTrace {})
           body = lines.map(text_of).join("")
-          expect send("PUT {name.name} {model.chunks.size}\n{body}END\n") == "OK\n"
+          expect put(name.name, model.chunks.size, body) == "OK\n"
           model.chunks.push(lines)
         }
         :put_again(name, number, change, is_respelled) => if traces.get(name) is some(model) {
@@ -163,28 +160,24 @@ fn run_steps(steps: [Step]) {
         }
         :drop(name) => {
           expected = if traces.swap_remove(name) is none { "ERR no_trace\n" } else { "OK\n" }
-          expect send("DROP {name.name}\n") == expected
+          expect ask("DROP {name.name}") == expected
         }
         :crash(has_lost_power) => {
           if has_lost_power { power_loss() } else { kill() }
-          start([])
-          close("engineer")
+          start_and_reconnect()
 
           // After a power failure the worker's connection is silent, and has to time out.
           wait(if has_lost_power { 2m + 5s } else { 5s })
         }
         :restart => {
           send_sigterm()  // This takes a snapshot, which the next start loads.
-          start([])
-          close("engineer")
+          start_and_reconnect()
           wait(5s)
         }
       }
 
       expect_all_answers(traces)
     }
-
-    worker.signal(:kill)
   })
 }
 
