@@ -8,17 +8,8 @@ import tasks
 import ./harness { Client, connect, start_worker, with_server }
 
 fn start_analyze(port: net.Port, arguments: [Text], memory: Setting = "1G") -> exec.Child {
-  program = Env.get("PROGRAM") else panic("PROGRAM isn't set")
   words: List<Text> = ["analyze", "--server", "127.0.0.1:{port}", "--trace", "d"]
-  start = exec.Start {
-    output: :pipe,
-    error: :inherit,
-    settings: [exec.EnvVar { name: "STET_MEMORY", value: memory }],
-  }
-
-  :started(child) = exec.start(exec.any_program(program, words + arguments), start)
-    else panic("analyze didn't start")
-  child
+  harness.start(words + arguments, memory)
 }
 
 fn expect_answer(take child: exec.Child, expected: Str) {

@@ -1,4 +1,4 @@
-// Starts the built server, whose path is in PROGRAM, and talks to it.
+// Starts the built program, whose path is in PROGRAM, and talks to its server.
 import exec
 import net
 import server/listener
@@ -25,30 +25,51 @@ pub fn Client.expect_reply(edit self, request: Str, expected: Str) {
   }
 }
 
+// Expects the next lines of a reply that has several.
+pub fn Client.expect_lines(edit self, lines: [Text]) {
+  for expected in lines {
+    line = @read_line()
+    if line != expected { panic("a reply had {line}, and not {expected}") }
+  }
+}
+
 pub fn Client.expect_closed(edit self) {
   line = @read_line() catch :closed { return }
   panic("the connection should have closed, but gave {line}")
 }
 
-pub fn with_server<E>(port: net.Port, folder: Str, memory: Setting, check: fn() fails E) {
+// ## Processes
+
+// The process is killed when the result is dropped. With no `memory`, its limit is the machine's.
+pub fn start(arguments: [Text], memory: Setting? = none) -> exec.Child {
   program = Env.get("PROGRAM") else panic("PROGRAM isn't set")
-  command = exec.any_program(program, ["serve", "--listen", "127.0.0.1:{port}", "--data", folder])
-  start = exec.Start {
-    output: :pipe,
-    error: :inherit,
-    settings: [exec.EnvVar { name: "STET_MEMORY", value: memory }],
+  var options = exec.Start { output: :pipe, error: :inherit }
+  if memory is some(value) {
+    options.settings.push(exec.EnvVar { name: "STET_MEMORY", value })
   }
 
-  :started(server) = exec.start(command, start) else panic("the program didn't start")
+  :started(child) = exec.start(exec.any_program(program, arguments), options)
+    else panic("{arguments[0]} didn't start")
+  child
+}
+
+// Returns once the server is listening.
+pub fn start_server(port: net.Port, folder: Str, memory: Setting? = none) -> exec.Child {
+  server = start(["serve", "--listen", "127.0.0.1:{port}", "--data", folder], memory)
   if Exec.stream(server, :output)?.next() is none { panic("the server didn't start") }
-  check()
+  server
+}
+
+pub fn stop_server(take server: exec.Child) {
   if exec.stop(server, :term, 30s) is not :exited(0) { panic("the server didn't stop cleanly") }
 }
 
-// The worker is killed when the result is dropped.
+pub fn with_server<E>(port: net.Port, folder: Str, memory: Setting, check: fn() fails E) {
+  server = start_server(port, folder, memory)
+  check()
+  stop_server(server)
+}
+
 pub fn start_worker(port: net.Port) -> exec.Child {
-  program = Env.get("PROGRAM") else panic("PROGRAM isn't set")
-  command = exec.any_program(program, ["work", "--server", "127.0.0.1:{port}"])
-  :started(worker) = exec.start(command, exec.Start {}) else panic("the worker didn't start")
-  worker
+  start(["work", "--server", "127.0.0.1:{port}"])
 }
