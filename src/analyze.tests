@@ -6,54 +6,18 @@ import server/scenarios {
   CommandResult, HostProcess, checkpoint, close, host, kill, listen_at, power_loss, send_sigterm,
   start, wait,
 }
+import ./samples {
+  browser, browser_answer, browser_chunks, loss_between_waits, overwritten_start,
+  perf_loss_between_waits, perf_odd_names, perf_wait_ends_in_gap, perf_without_cpus,
+  perf_without_pids, text_of, timed_in_ticks, wait_ends_in_gap, waits_around_gap,
+}
 import ./scenes { ask, put, put_request, send, start_and_reconnect, start_worker, with_server }
 
 with scenarios
 
-// From ftrace.
-const file_a: List<Text> = [
-  "# tracer: nop",
-  "          <idle>-0       [000] d.h3.   100.000010: sched_wakeup: comm=Web Content pid=7 prio=120 target_cpu=000",
-  "          <idle>-0       [000] d..2.   100.000060: sched_switch: prev_comm=swapper/0 prev_pid=0 prev_prio=120 prev_state=R ==> next_comm=Web Content next_pid=7 next_prio=120",
-  "     Web Content-7       [000] d..3.   100.000100: sched_waking: comm=kworker/0:1 pid=9 prio=120 target_cpu=000",
-  "     Web Content-7       [000] d..4.   100.000102: sched_wakeup: comm=kworker/0:1 pid=9 prio=120 target_cpu=000",
-  "     Web Content-7       [000] .....   100.000110: tracing_mark_write: sched_switch: frame 3",
-  "     Web Content-7       [000] d..2.   100.000400: sched_switch: prev_comm=Web Content prev_pid=7 prev_prio=120 prev_state=R+ ==> next_comm=kworker/0:1 next_pid=9 next_prio=120",
-  "     kworker/0:1-9       [000] d..2.   100.000500: sched_switch: prev_comm=kworker/0:1 prev_pid=9 prev_prio=120 prev_state=I ==> next_comm=Web Content next_pid=7 next_prio=120",
-  "           <...>-7       [000] d..2.   100.000600: sched_switch: prev_comm=Web Content prev_pid=7 prev_prio=120 prev_state=D|K ==> next_comm=swapper/0 next_pid=0 next_prio=120",
-  "          <idle>-0       [000] d.h3.   100.000700: sched_wakeup: comm=Web Content pid=7 prio=120 target_cpu=000",
-  "          <idle>-0       [000] d..2.   100.000750: sched_switch: prev_comm=swapper/0 prev_pid=0 prev_prio=120 prev_state=R ==> next_comm=Web Content next_pid=7 next_prio=120",
-]
-
-const answer_a = "events 9 left_out 0 chunks 3 inconsistencies 0\n"
-  + "task 9 count 1 worst 300000 at 100.000100 kworker/0:1\n"
-  + "task 7 count 2 worst 50000 at 100.000010 Web Content\n"
-
-// From `perf script --ns`.
-const file_b: List<Text> = [
-  "  a pid=5 prio=1    41 [001] 9876543.210987653: sched:sched_wakeup_new: comm=a pid=5 prio=1 pid=42 prio=120 target_cpu=002",
-  "         swapper     0 [002] 9876543.210987660: sched:sched_switch: prev_comm=swapper/2 prev_pid=0 prev_prio=120 prev_state=R ==> next_comm=a pid=5 prio=1 next_pid=42 next_prio=120",
-  "        ffffffff81c0a2f1 __schedule+0x2f1 ([kernel.kallsyms])",
-  "            café    42 [002] 9876543.210990000: sched:sched_stat_runtime: comm=café pid=42 runtime=2340 [ns]",
-  "            café    42 [002] 9876543.210991000: sched:sched_process_exit: comm=café pid=42 prio=120 group_dead=true",
-  "             :-1    -1 [002] 9876543.210992000: sched:sched_switch: prev_comm=café prev_pid=42 prev_prio=120 prev_state=Z ==> next_comm=[1] 2.0: z: next_pid=50 next_prio=-1",
-  "     [1] 2.0: z:    50 [002] 9876543.210993000: sched:sched_switch: prev_comm=[1] 2.0: z: prev_pid=50 prev_prio=-1 prev_state=S ==> next_comm=swapper/2 next_pid=0 next_prio=120",
-]
-
-// CPU 1 has had its early events overwritten.
-const file_c: List<Text> = [
-  "            bash-5       [000] d..3.     1.000000: sched_wakeup: comm=sshd pid=7 prio=120 target_cpu=001",
-  "##### CPU 1 buffer started ####",
-  "          <idle>-0       [001] d.h3.     3.000000: sched_wakeup: comm=sshd pid=7 prio=120 target_cpu=001",
-  "          <idle>-0       [001] d..2.     3.000004: sched_switch: prev_comm=swapper/1 prev_pid=0 prev_prio=120 prev_state=R ==> next_comm=sshd next_pid=7 next_prio=120",
-]
-
-fn text_of(lines: [Text]) -> Text { lines.join("\n") + "\n" }
-
 fn with_desk(scene: fn()) {
   with_server(() => {
-    host("desk").write_file("A", text_of(file_a))
-    host("desk").write_file("B", text_of(file_b))
+    host("desk").write_file("browser.txt", text_of(browser))
     scene()
   })
 }
@@ -80,7 +44,7 @@ expect printable([0, 0x1b, 0x1f, ' ', '~', 0x7f, 0xff]) == "??? ~??"
 test "ftrace's recording is analyzed, and its worst waits outlast a restart" {
   with_desk(() => {
     _ = start_worker()
-    expect analyze("--trace a --chunk 4 A") == CommandResult { stdout: answer_a }
+    expect analyze("--trace a --chunk 4 browser.txt") == CommandResult { stdout: browser_answer }
 
     worst = "OK\nresponse 9 100000100000 100000400000\nresponse 7 100000010000 100000060000\nEND\n"
     expect ask("WORST a") == worst
@@ -97,37 +61,25 @@ test "perf's recording is analyzed, even if a name is cut in the middle of a cha
   with_desk(() => {
     _ = start_worker()
     (size, name) = each((2, "caf??"), (1, "caf?"))
-    expect analyze_text("--trace b", text_of(file_b).bytes.replace("é", "é".bytes[..size]))
+    expect analyze_text("--trace a", text_of(perf_odd_names).bytes.replace("é", "é".bytes[..size]))
       == CommandResult {
         stdout: "events 5 left_out 0 chunks 1 inconsistencies 1\n"
           + "task 42 count 1 worst 7 at 9876543.210987653 {name}\n",
       }
 
-    expect ask("INCONSISTENCIES b") == "OK\ninconsistency 50 9876543210992000 unknown\nEND\n"
+    expect ask("INCONSISTENCIES a") == "OK\ninconsistency 50 9876543210992000 unknown\nEND\n"
   })
 }
-
-// From `perf script --ns -F -tid`.
-const file_k: List<Text> = [
-  "         swapper [002] 77.000000100: sched:sched_waking: comm=[TS_MAIN] pid=42 prio=120 target_cpu=002",
-  "         swapper [002] 77.000000350: sched:sched_switch: prev_comm=swapper/2 prev_pid=0 prev_prio=120 prev_state=R ==> next_comm=[TS_MAIN] next_pid=42 next_prio=120",
-  "       [TS_MAIN] [002] 77.000005000: sched:sched_switch: prev_comm=[TS_MAIN] prev_pid=42 prev_prio=120 prev_state=S ==> next_comm=swapper/2 next_pid=0 next_prio=120",
-]
-
-// From `perf script --ns -F -cpu`.
-const file_l: List<Text> = [
-  "         swapper     0 77.000000100: sched:sched_waking: comm=[1] pid=42 prio=120 target_cpu=002",
-  "             [1]    42 77.000005000: sched:sched_switch: prev_comm=[1] prev_pid=42 prev_prio=120 prev_state=S ==> next_comm=swapper/2 next_pid=0 next_prio=120",
-]
 
 test "perf's text with no pids gets the same numbers, whatever a task is named" {
   with_desk(() => {
     _ = start_worker()
     name = each("TS_MAIN", "[TS_MAIN]", "pool [idle]")
-    expect analyze_text("--trace t", text_of(file_k).replace("[TS_MAIN]", name)) == CommandResult {
-      stdout: "events 3 left_out 0 chunks 1 inconsistencies 0\n"
-        + "task 42 count 1 worst 250 at 77.000000100 {name}\n",
-    }
+    expect analyze_text("--trace a", text_of(perf_without_pids).replace("[TS_MAIN]", name))
+      == CommandResult {
+        stdout: "events 3 left_out 0 chunks 1 inconsistencies 0\n"
+          + "task 42 count 1 worst 250 at 77.000000100 {name}\n",
+      }
   })
 }
 
@@ -135,15 +87,18 @@ test "perf's text with no CPUs has no events, whatever a task is named" {
   with_desk(() => {
     _ = start_worker()
     name = each("x1x", "[1]", "[TS_MAIN]")
-    expect_failure(analyze_text("--trace u", text_of(file_l).replace("[1]", name)), "no events")
-    expect ask("STATUS u") == "ERR no_trace\n"
+    expect_failure(
+      analyze_text("--trace a", text_of(perf_without_cpus).replace("[1]", name)),
+      "no events",
+    )
+    expect ask("STATUS a") == "ERR no_trace\n"
   })
 }
 
 test "events from before a buffer's start are left out" {
   with_desk(() => {
     _ = start_worker()
-    expect analyze_text("--trace c", text_of(file_c)) == CommandResult {
+    expect analyze_text("--trace a", text_of(overwritten_start)) == CommandResult {
       stdout: "events 2 left_out 1 chunks 1 inconsistencies 0\n"
         + "task 7 count 1 worst 4000 at 3.000000 sshd\n",
     }
@@ -153,51 +108,45 @@ test "events from before a buffer's start are left out" {
 test "nothing is sent from a file that's refused" {
   with_desk(() => {
     (text, reason) = each<(Text, Str)>(
-      (text_of(file_a).trim_suffix(" next_prio=120\n"), "line 11 "),
-      (text_of(file_a).replace_first("pid=9", "pid=4194305"), "line 4 "),
-      (text_of(file_a) + "CPU:0 [LOST 31 EVENTS]\n", "line 12 "),
+      (text_of(browser).trim_suffix(" next_prio=120\n"), "line 11 "),
+      (text_of(browser).replace_first("pid=9", "pid=4194305"), "line 4 "),
+      (text_of(browser) + "CPU:0 [LOST 31 EVENTS]\n", "line 12 "),
       (
-        text_of(file_b) + "swapper 0 [002] 9876543.211000000: PERF_RECORD_LOST lost 31\n",
+        text_of(perf_odd_names) + "swapper 0 [002] 9876543.211000000: PERF_RECORD_LOST lost 31\n",
         "line 8 ",
       ),
-      (text_of(file_a[..1]), "no events"),
+      (text_of(browser[..1]), "no events"),
     )
-    expect_failure(analyze_text("--trace d --chunk 1", text), reason)
-    expect ask("STATUS d") == "ERR no_trace\n"
+    expect_failure(analyze_text("--trace a --chunk 1", text), reason)
+    expect ask("STATUS a") == "ERR no_trace\n"
   })
 }
-
-// From a trace clock that counts ticks.
-const file_j: List<Text> = [
-  "          <idle>-0       [000] d.h3.   3000000: sched_wakeup: comm=sshd pid=7 prio=120 target_cpu=000",
-  "          <idle>-0       [000] d..2.   3000004: sched_switch: prev_comm=swapper/0 prev_pid=0 prev_prio=120 prev_state=R ==> next_comm=sshd next_pid=7 next_prio=120",
-]
 
 test "a file whose clock counts ticks is refused" {
   with_desk(() => {
     _ = start_worker()
-    refused = analyze_text(each("--trace s", "--trace s --allow-lost"), text_of(file_j))
+    refused = analyze_text(each("--trace a", "--trace a --allow-lost"), text_of(timed_in_ticks))
     expect_failure(refused, "line 1 ")
     expect refused.stderr.contains("trace_clock")
-    expect ask("STATUS s") == "ERR no_trace\n"
+    expect ask("STATUS a") == "ERR no_trace\n"
   })
 }
 
 test "bad options exit with 2, and a missing file with 1" {
   with_desk(() => {
     for arguments in [
-      "--trace d --chunk 0 A",
-      "--trace d --chunk 1000001 A",
-      "--trace d/e A",
-      "--trace d --patience 0s A",
-      "--trace d",
-      "A",
+      "--trace a --chunk 0 browser.txt",
+      "--trace a --chunk 1000001 browser.txt",
+      "--trace a/b browser.txt",
+      "--trace a --patience 0s browser.txt",
+      "--trace a",
+      "browser.txt",
     ] {
       run = analyze(arguments)
       expect run.exit_code == 2 and run.stdout == ""
     }
 
-    expect_failure(analyze("--trace d missing"), "no such file")
+    expect_failure(analyze("--trace a missing"), "no such file")
   })
 }
 
@@ -205,71 +154,51 @@ test "a trace is carried on only if it holds just the file's first chunks" {
   with_desk(() => {
     _ = start_worker()
     for _ in 0..2 {
-      expect analyze("--trace a --chunk 4 A") == CommandResult { stdout: answer_a }
+      expect analyze("--trace a --chunk 4 browser.txt") == CommandResult { stdout: browser_answer }
     }
 
-    first_ten = text_of(file_a[..10])
-    expect_failure(analyze("--trace a B"), "name is taken")
-    expect_failure(analyze("--trace a --chunk 5 A"), "name is taken")
+    first_ten = text_of(browser[..10])
+    expect_failure(analyze_text("--trace a", text_of(perf_odd_names)), "name is taken")
+    expect_failure(analyze("--trace a --chunk 5 browser.txt"), "name is taken")
     expect_failure(analyze_text("--trace a --chunk 4", first_ten), "name is taken")
     expect ask("STATUS a") == "OK done 3 of 3 inconsistencies 0\n"
 
-    expect analyze_text("--trace e --chunk 4", first_ten).exit_code == 0
+    expect analyze_text("--trace b --chunk 4", first_ten).exit_code == 0
     for (old_time, new_time) in [("100.000010", "100.000011"), ("100.000700", "100.000701")] {
-      other = text_of(file_a).replace(old_time, new_time)
-      expect_failure(analyze_text("--trace e --chunk 4", other), "name is taken")
+      other = text_of(browser).replace(old_time, new_time)
+      expect_failure(analyze_text("--trace b --chunk 4", other), "name is taken")
     }
 
-    expect ask("STATUS e") == "OK done 2 of 2 inconsistencies 0\n"
-    expect analyze("--trace e --chunk 4 A") == CommandResult { stdout: answer_a }
+    expect ask("STATUS b") == "OK done 2 of 2 inconsistencies 0\n"
+    expect analyze("--trace b --chunk 4 browser.txt") == CommandResult { stdout: browser_answer }
   })
 }
 
 // ## Lost events
 
-// From ftrace.
-const file_e: List<Text> = [
-  "# tracer: nop",
-  "          <idle>-0       [000] d.h3.   200.000010: sched_wakeup: comm=sshd pid=7 prio=120 target_cpu=000",
-  "          <idle>-0       [000] d..2.   200.000040: sched_switch: prev_comm=swapper/0 prev_pid=0 prev_prio=120 prev_state=R ==> next_comm=sshd next_pid=7 next_prio=120",
-  "            sshd-7       [000] d..2.   200.000100: sched_switch: prev_comm=sshd prev_pid=7 prev_prio=120 prev_state=S ==> next_comm=swapper/0 next_pid=0 next_prio=120",
-  "CPU:0 [LOST 31 EVENTS]",
-  "          <idle>-0       [000] d.h3.   201.000000: sched_wakeup: comm=cron pid=9 prio=120 target_cpu=000",
-  "          <idle>-0       [000] d..2.   201.000200: sched_switch: prev_comm=swapper/0 prev_pid=0 prev_prio=120 prev_state=R ==> next_comm=cron next_pid=9 next_prio=120",
-  "            cron-9       [000] d..3.   201.000300: sched_wakeup: comm=sshd pid=7 prio=120 target_cpu=000",
-  "            cron-9       [000] d..2.   201.000310: sched_switch: prev_comm=cron prev_pid=9 prev_prio=120 prev_state=S ==> next_comm=sshd next_pid=7 next_prio=120",
-]
-
-const tasks_of_e = "task 9 count 1 worst 200000 at 201.000000 cron\n"
+const tasks_around_loss = "task 9 count 1 worst 200000 at 201.000000 cron\n"
   + "task 7 count 2 worst 30000 at 200.000010 sshd\n"
 
-// From `perf script --ns --show-lost-events`.
-const file_f: List<Text> = [
-  "         swapper     0 [002] 77.000000100: sched:sched_waking: comm=nginx pid=42 prio=120 target_cpu=002",
-  "         swapper     0 [002] 77.000000350: sched:sched_switch: prev_comm=swapper/2 prev_pid=0 prev_prio=120 prev_state=R ==> next_comm=nginx next_pid=42 next_prio=120",
-  "           nginx    42 [002] 77.000005000: sched:sched_switch: prev_comm=nginx prev_pid=42 prev_prio=120 prev_state=S ==> next_comm=swapper/2 next_pid=0 next_prio=120",
-  "         swapper     0 [002] 77.500000000: PERF_RECORD_LOST lost 1200",
-  "         swapper     0 [002] 77.500000101: sched:sched_waking: comm=nginx pid=42 prio=120 target_cpu=002",
-  "         swapper     0 [002] 77.500001001: sched:sched_switch: prev_comm=swapper/2 prev_pid=0 prev_prio=120 prev_state=R ==> next_comm=nginx next_pid=42 next_prio=120",
-]
-
-fn e_with(line: Text, after: Size) -> Text { text_of(file_e[..after] + [line] + file_e[after..]) }
+fn with_line_after_loss(line: Text) -> Text {
+  text_of(loss_between_waits[..5] + [line] + loss_between_waits[5..])
+}
 
 test "a file that lost events is analyzed only with --allow-lost, also after a restart" {
   with_desk(() => {
     _ = start_worker()
-    refused = analyze_text("--trace f", text_of(file_e))
+    refused = analyze_text("--trace a", text_of(loss_between_waits))
     expect_failure(refused, "line 5 ")
     expect refused.stderr.contains("--allow-lost")
-    expect ask("STATUS f") == "ERR no_trace\n"
+    expect ask("STATUS a") == "ERR no_trace\n"
 
     for _ in 0..2 {
-      expect analyze_text("--trace f --chunk 4 --allow-lost", text_of(file_e)) == CommandResult {
-        stdout: "events 7 left_out 0 chunks 2 inconsistencies 0 losses 1\n{tasks_of_e}",
-      }
+      expect analyze_text("--trace a --chunk 4 --allow-lost", text_of(loss_between_waits))
+        == CommandResult {
+          stdout: "events 7 left_out 0 chunks 2 inconsistencies 0 losses 1\n{tasks_around_loss}",
+        }
 
-      expect ask("STATUS f") == "OK done 2 of 2 inconsistencies 0\n"
-      expect ask("WORST f")
+      expect ask("STATUS a") == "OK done 2 of 2 inconsistencies 0\n"
+      expect ask("WORST a")
         == "OK\nresponse 9 201000000000 201000200000\nresponse 7 200000010000 200000040000\nEND\n"
       kill()
       start_and_reconnect()
@@ -282,50 +211,51 @@ test "each form of loss is counted, even before a buffer's start" {
     _ = start_worker()
     (text, answer) = each<(Text, Text)>(
       (
-        text_of(file_f),
+        text_of(perf_loss_between_waits),
         "events 5 left_out 0 chunks 1 inconsistencies 0 losses 1\n"
           + "task 42 count 2 worst 900 at 77.500000101 nginx\n",
       ),
       (
-        e_with("CPU:0 [LOST EVENTS]", after: 5),
-        "events 7 left_out 0 chunks 1 inconsistencies 0 losses 2\n{tasks_of_e}",
+        with_line_after_loss("CPU:0 [LOST EVENTS]"),
+        "events 7 left_out 0 chunks 1 inconsistencies 0 losses 2\n{tasks_around_loss}",
       ),
       (
-        e_with("##### CPU 1 buffer started ####", after: 5),
+        with_line_after_loss("##### CPU 1 buffer started ####"),
         "events 4 left_out 3 chunks 1 inconsistencies 0 losses 1\n"
           + "task 9 count 1 worst 200000 at 201.000000 cron\n"
           + "task 7 count 1 worst 10000 at 201.000300 sshd\n",
       ),
     )
-    expect analyze_text("--trace g --allow-lost", text) == CommandResult { stdout: answer }
+    expect analyze_text("--trace a --allow-lost", text) == CommandResult { stdout: answer }
   })
 }
 
 test "--allow-lost only adds `losses 0` if nothing was lost" {
   with_desk(() => {
     _ = start_worker()
-    text = text_of(file_e[..4] + file_e[5..])
+    text = text_of(loss_between_waits[..4] + loss_between_waits[5..])
     totals = "events 7 left_out 0 chunks 1 inconsistencies 0"
-    expect analyze_text("--trace i", text) == CommandResult { stdout: "{totals}\n{tasks_of_e}" }
-    expect analyze_text("--trace i --allow-lost", text)
-      == CommandResult { stdout: "{totals} losses 0\n{tasks_of_e}" }
+    expect analyze_text("--trace a", text)
+      == CommandResult { stdout: "{totals}\n{tasks_around_loss}" }
+    expect analyze_text("--trace a --allow-lost", text)
+      == CommandResult { stdout: "{totals} losses 0\n{tasks_around_loss}" }
   })
 }
 
 test "--allow-lost still refuses an event that can't be read, and a file with no events" {
   with_desk(() => {
     (text, reason) = each<(Text, Str)>(
-      (text_of(file_e).trim_suffix(" next_prio=120\n"), "line 9 "),
-      (text_of(file_e[4..5]), "no events"),
+      (text_of(loss_between_waits).trim_suffix(" next_prio=120\n"), "line 9 "),
+      (text_of(loss_between_waits[4..5]), "no events"),
     )
-    expect_failure(analyze_text("--trace k --allow-lost", text), reason)
-    expect ask("STATUS k") == "ERR no_trace\n"
+    expect_failure(analyze_text("--trace a --allow-lost", text), reason)
+    expect ask("STATUS a") == "ERR no_trace\n"
   })
 }
 
 test "--allow-lost takes no value, and is in the help" {
   with_desk(() => {
-    expect analyze("--trace k --allow-lost=yes A").exit_code == 2
+    expect analyze("--trace a --allow-lost=yes browser.txt").exit_code == 2
     expect analyze("--help").stdout.contains("--allow-lost  ")
   })
 }
@@ -333,8 +263,8 @@ test "--allow-lost takes no value, and is in the help" {
 // sshd ran after 30 microseconds, but that was lost, as were its sleep and its next wakeup.
 test "a switch-in that was lost doesn't become a stall, and a later run carries on" {
   with_desk(() => {
-    text = text_of(file_e[..2] + file_e[4..7] + file_e[8..])
-    options = "--trace l --chunk 2 --patience 5s --allow-lost"
+    text = text_of(loss_between_waits[..2] + loss_between_waits[4..7] + loss_between_waits[8..])
+    options = "--trace a --chunk 2 --patience 5s --allow-lost"
     expect_failure(analyze_text(options, text), "2 of 2 chunks added and 0 counted")
 
     _ = start_worker()
@@ -343,15 +273,18 @@ test "a switch-in that was lost doesn't become a stall, and a later run carries 
         + "task 9 count 1 worst 200000 at 201.000000 cron\n",
     }
 
-    expect ask("WORST l") == "OK\nresponse 9 201000000000 201000200000\nEND\n"
-    expect ask("INCONSISTENCIES l") == "OK\ninconsistency 7 201000310000 unknown\nEND\n"
+    expect ask("WORST a") == "OK\nresponse 9 201000000000 201000200000\nEND\n"
+    expect ask("INCONSISTENCIES a") == "OK\ninconsistency 7 201000310000 unknown\nEND\n"
   })
 }
 
 test "a task that's woken on both sides of a loss is measured from the later wakeup" {
   with_desk(() => {
     _ = start_worker()
-    expect analyze_text("--trace m --allow-lost", text_of(file_e[..2] + file_e[4..]))
+    expect analyze_text(
+      "--trace a --allow-lost",
+      text_of(loss_between_waits[..2] + loss_between_waits[4..]),
+    )
       == CommandResult {
         stdout: "events 4 left_out 1 chunks 1 inconsistencies 0 losses 1\n"
           + "task 9 count 1 worst 200000 at 201.000000 cron\n"
@@ -362,51 +295,20 @@ test "a task that's woken on both sides of a loss is measured from the later wak
 
 // ## A loss's gap
 
-// CPU 0's lost events may be sshd's run, sleep and next wakeup.
-const file_g: List<Text> = [
-  "          <idle>-0       [000] d.h3.   300.000000: sched_wakeup: comm=sshd pid=7 prio=120 target_cpu=000",
-  "          <idle>-0       [001] d..2.   300.500020: sched_switch: prev_comm=swapper/1 prev_pid=0 prev_prio=120 prev_state=R ==> next_comm=sshd next_pid=7 next_prio=120",
-  "CPU:0 [LOST 3 EVENTS]",
-  "          <idle>-0       [000] d.h3.   300.600000: sched_wakeup: comm=cron pid=9 prio=120 target_cpu=000",
-  "          <idle>-0       [000] d..2.   300.600200: sched_switch: prev_comm=swapper/0 prev_pid=0 prev_prio=120 prev_state=R ==> next_comm=cron next_pid=9 next_prio=120",
-]
-
-// The gap holds lines 5 to 8.
-const file_h: List<Text> = [
-  "          <idle>-0       [001] d.h3.   400.000010: sched_wakeup: comm=sshd pid=7 prio=120 target_cpu=001",
-  "          <idle>-0       [000] d.h3.   400.000020: sched_wakeup: comm=cron pid=9 prio=120 target_cpu=000",
-  "          <idle>-0       [001] d..2.   400.000040: sched_switch: prev_comm=swapper/1 prev_pid=0 prev_prio=120 prev_state=R ==> next_comm=sshd next_pid=7 next_prio=120",
-  "          <idle>-0       [000] d..2.   400.000070: sched_switch: prev_comm=swapper/0 prev_pid=0 prev_prio=120 prev_state=R ==> next_comm=cron next_pid=9 next_prio=120",
-  "            sshd-7       [001] d..2.   400.000100: sched_switch: prev_comm=sshd prev_pid=7 prev_prio=120 prev_state=S ==> next_comm=swapper/1 next_pid=0 next_prio=120",
-  "          <idle>-0       [001] d.h3.   400.100000: sched_wakeup: comm=sshd pid=7 prio=120 target_cpu=001",
-  "          <idle>-0       [001] d..2.   400.100900: sched_switch: prev_comm=swapper/1 prev_pid=0 prev_prio=120 prev_state=R ==> next_comm=sshd next_pid=7 next_prio=120",
-  "            sshd-7       [001] d..2.   400.101000: sched_switch: prev_comm=sshd prev_pid=7 prev_prio=120 prev_state=S ==> next_comm=swapper/1 next_pid=0 next_prio=120",
-  "CPU:0 [LOST 31 EVENTS]",
-  "          <idle>-0       [001] d.h3.   400.200000: sched_wakeup: comm=sshd pid=7 prio=120 target_cpu=001",
-  "          <idle>-0       [001] d..2.   400.200040: sched_switch: prev_comm=swapper/1 prev_pid=0 prev_prio=120 prev_state=R ==> next_comm=sshd next_pid=7 next_prio=120",
-]
-
-const answer_h = "events 9 left_out 1 chunks 3 inconsistencies 1 losses 1\n"
+const answer_around_gap = "events 9 left_out 1 chunks 3 inconsistencies 1 losses 1\n"
   + "task 9 count 1 worst 50000 at 400.000020 cron\n"
   + "task 7 count 2 worst 40000 at 400.200000 sshd\n"
-
-// From perf.
-const file_i: List<Text> = [
-  "         swapper     0 [002] 88.000000100: sched:sched_waking: comm=nginx pid=42 prio=120 target_cpu=002",
-  "         swapper     0 [003] 88.400000000: sched:sched_switch: prev_comm=swapper/3 prev_pid=0 prev_prio=120 prev_state=R ==> next_comm=nginx next_pid=42 next_prio=120",
-  "         swapper     0 [002] 88.500000000: PERF_RECORD_LOST lost 3",
-]
 
 test "a wait that ends in a gap, before the loss's line, doesn't become a stall" {
   with_desk(() => {
     _ = start_worker()
-    expect analyze_text("--trace l --allow-lost", text_of(file_g)) == CommandResult {
+    expect analyze_text("--trace a --allow-lost", text_of(wait_ends_in_gap)) == CommandResult {
       stdout: "events 3 left_out 1 chunks 1 inconsistencies 1 losses 1\n"
         + "task 9 count 1 worst 200000 at 300.600000 cron\n",
     }
 
-    expect ask("INCONSISTENCIES l") == "OK\ninconsistency 7 300500020000 unknown\nEND\n"
-    expect analyze_text("--trace p --allow-lost", text_of(file_i))
+    expect ask("INCONSISTENCIES a") == "OK\ninconsistency 7 300500020000 unknown\nEND\n"
+    expect analyze_text("--trace b --allow-lost", text_of(perf_wait_ends_in_gap))
       == CommandResult { stdout: "events 1 left_out 1 chunks 1 inconsistencies 1 losses 1\n" }
   })
 }
@@ -415,9 +317,9 @@ test "the waits on either side of a gap are measured, also after a restart" {
   with_desk(() => {
     _ = start_worker()
     for _ in 0..2 {
-      expect analyze_text("--trace m --chunk 4 --allow-lost", text_of(file_h))
-        == CommandResult { stdout: answer_h }
-      expect ask("INCONSISTENCIES m") == "OK\ninconsistency 7 400100900000 sleeping\nEND\n"
+      expect analyze_text("--trace a --chunk 4 --allow-lost", text_of(waits_around_gap))
+        == CommandResult { stdout: answer_around_gap }
+      expect ask("INCONSISTENCIES a") == "OK\ninconsistency 7 400100900000 sleeping\nEND\n"
       kill()
       start_and_reconnect()
     }
@@ -440,7 +342,7 @@ test "a gap starts after its own CPU's last event, or else with the first event"
           + "task 7 count 1 worst 40000 at 400.200000 sshd\n",
       ),
     )
-    expect analyze_text("--trace n --allow-lost", text_of(file_h).replace("CPU:0", cpu))
+    expect analyze_text("--trace a --allow-lost", text_of(waits_around_gap).replace("CPU:0", cpu))
       == CommandResult { stdout: answer }
   })
 }
@@ -449,13 +351,13 @@ test "trace-cmd's notice of a loss refuses the file, and has a gap with --allow-
   with_desk(() => {
     _ = start_worker()
     notice = each("CPU:0 [31 EVENTS DROPPED]", "CPU:0 [EVENTS DROPPED]")
-    text = text_of(file_h).replace("CPU:0 [LOST 31 EVENTS]", notice)
-    refused = analyze_text("--trace q", text)
+    text = text_of(waits_around_gap).replace("CPU:0 [LOST 31 EVENTS]", notice)
+    refused = analyze_text("--trace a", text)
     expect_failure(refused, "line 9 ")
     expect refused.stderr.contains("--allow-lost")
-    expect ask("STATUS q") == "ERR no_trace\n"
-    expect analyze_text("--trace q --chunk 4 --allow-lost", text)
-      == CommandResult { stdout: answer_h }
+    expect ask("STATUS a") == "ERR no_trace\n"
+    expect analyze_text("--trace a --chunk 4 --allow-lost", text)
+      == CommandResult { stdout: answer_around_gap }
   })
 }
 
@@ -474,18 +376,18 @@ test "it gives up when no worker comes, and a later run waits for the server and
   with_desk(() => {
     since = checkpoint()
     expect_failure(
-      analyze("--trace a --chunk 4 --patience 2s A"),
+      analyze("--trace a --chunk 4 --patience 2s browser.txt"),
       "gave up with 3 of 3 chunks added and 0 counted: no worker",
     )
     expect 2_000 <= checkpoint().at - since.at < 2_500
     expect ask("STATUS a") == "OK done 0 of 3 inconsistencies 0\n"
 
     kill()
-    process = start_analyze("--trace a --chunk 4 A")
+    process = start_analyze("--trace a --chunk 4 browser.txt")
     wait(2s)
     start([])
     _ = start_worker()
-    expect result_of(process, 5s) == CommandResult { stdout: answer_a }
+    expect result_of(process, 5s) == CommandResult { stdout: browser_answer }
   })
 }
 
@@ -510,7 +412,7 @@ test "it gives up on time, whatever is wrong with the server" {
     )
     begin(trouble)
     since = checkpoint()
-    run = analyze("--trace a --chunk 4 --patience 5s A")
+    run = analyze("--trace a --chunk 4 --patience 5s browser.txt")
     expect 5_000 <= checkpoint().at - since.at < 5_500
     expect_failure(run, "gave up with 0 of 3 chunks added and 0 counted")
     expect run.stderr.contains(reason)
@@ -521,30 +423,30 @@ test "it outlasts trouble that ends within its patience" {
   with_desk(() => {
     trouble = each(Trouble.all)
     begin(trouble)
-    process = start_analyze("--trace a --chunk 4 A")
+    process = start_analyze("--trace a --chunk 4 browser.txt")
     wait(45s)
     runtime.simulate_memory_shortage(false)
     scenarios.heal_network()
     if trouble is :no_server { start([]) }
     _ = start_worker()
-    expect result_of(process, 15s) == CommandResult { stdout: answer_a }
+    expect result_of(process, 15s) == CommandResult { stdout: browser_answer }
   })
 }
 
 test "it connects again when a power failure leaves its connection silent" {
   with_desk(() => {
-    process = start_analyze("--trace a --chunk 4 A")
+    process = start_analyze("--trace a --chunk 4 browser.txt")
     wait(1s)
     power_loss()
     start([])
     _ = start_worker()
-    expect result_of(process, 35s) == CommandResult { stdout: answer_a }
+    expect result_of(process, 35s) == CommandResult { stdout: browser_answer }
   })
 }
 
 test "each chunk that's counted renews its patience" {
   with_desk(() => {
-    process = start_analyze("--trace a --chunk 1 --patience 2s A")
+    process = start_analyze("--trace a --chunk 1 --patience 2s browser.txt")
     for _ in 0..9 {
       wait(1500ms)
       expect process.exit_code() is none
@@ -562,8 +464,8 @@ test "with the defaults, it outlasts a worker that's paused" {
     wait(1s)
     host("stuck").pause(10m)
     _ = start_worker()
-    expect result_of(start_analyze("--trace a --chunk 4 A"), 70s)
-      == CommandResult { stdout: answer_a }
+    expect result_of(start_analyze("--trace a --chunk 4 browser.txt"), 70s)
+      == CommandResult { stdout: browser_answer }
     host("stuck").kill()
   })
 }
@@ -583,7 +485,7 @@ test "with the defaults, it outlasts up to two silent workers in a row, on any o
   silent_counts: [FewWorkers; 3],
 ) {
   with_desk(() => {
-    process = start_analyze("--trace a --chunk 4 A")
+    process = start_analyze("--trace a --chunk 4 browser.txt")
     for chunk, count in silent_counts {
       for number in 0..count { take_chunk("silent {chunk} {number}") }
 
@@ -606,9 +508,9 @@ test "the help gives the default patience and lease" {
 
 test "it stops when its trace is dropped, and doesn't make it again" {
   with_desk(() => {
-    expect analyze_text("--trace a --chunk 4 --patience 1s", text_of(file_a[..5])).exit_code == 1
+    expect analyze_text("--trace a --chunk 4 --patience 1s", text_of(browser[..5])).exit_code == 1
     runtime.simulate_memory_shortage(each(false, true))
-    process = start_analyze("--trace a --chunk 4 A")
+    process = start_analyze("--trace a --chunk 4 browser.txt")
     wait(3s)
     expect ask("DROP a") == "OK\n"
     runtime.simulate_memory_shortage(false)
@@ -628,7 +530,7 @@ fn answer_with(replies: [Text]) {
 
 test "it tries again after full, unavailable, busy or half a reply, and after nothing else" {
   with_desk(() => {
-    process = host("desk").start_command("analyze --server server:9000 --trace a A")
+    process = host("desk").start_command("analyze --server server:9000 --trace a browser.txt")
     answer_with(["ERR full\n", "ERR unavailable\n", "ERR busy\n", "OK done 1", "ERR malformed\n"])
     expect_failure(result_of(process, 1s), "ERR malformed")
   })
@@ -636,23 +538,14 @@ test "it tries again after full, unavailable, busy or half a reply, and after no
 
 // ## Other senders
 
-// File A in chunks of four, as it's sent.
-const chunks_of_a: List<Text> = [
-  "wakeup 100000010000 7\nswitch 100000060000 0 preempted 7\n"
-    + "wakeup 100000100000 9\nwakeup 100000102000 9\n",
-  "switch 100000400000 7 preempted 9\nswitch 100000500000 9 sleeping 7\n"
-    + "switch 100000600000 7 sleeping 0\nwakeup 100000700000 7\n",
-  "switch 100000750000 0 preempted 7\n",
-]
-
 test "it prints nothing of a trace that took its own one's place, whichever chunk differs" {
   with_desk(() => {
-    process = start_analyze("--trace a --chunk 4 A")
+    process = start_analyze("--trace a --chunk 4 browser.txt")
     wait(1s)
     host("desk").pause(5s)
     expect ask("DROP a") == "OK\n"
     changed = each(0..3)
-    for number, events in chunks_of_a {
+    for number, events in browser_chunks {
       expect put("a", number, if number == changed { "exit 5 7\n{events}" } else { events })
         == "OK\n"
     }
@@ -664,9 +557,9 @@ test "it prints nothing of a trace that took its own one's place, whichever chun
 
 test "it adds nothing to a trace that took its own one's place while it waited to try again" {
   with_desk(() => {
-    expect put("a", 0, chunks_of_a[0]) == "OK\n"
+    expect put("a", 0, browser_chunks[0]) == "OK\n"
     runtime.simulate_memory_shortage(true)
-    process = start_analyze("--trace a --chunk 4 A")
+    process = start_analyze("--trace a --chunk 4 browser.txt")
     wait(1s)
     host("desk").pause(5s)
     runtime.simulate_memory_shortage(false)
@@ -685,7 +578,7 @@ test "it adds nothing to a trace that took its own one's place while it waited t
 test "a trace whose first chunk can't be compared isn't taken for this file's" {
   with_desk(() => {
     listen_at("stand-in", 9000)
-    process = host("desk").start_command("analyze --server server:9000 --trace a A")
+    process = host("desk").start_command("analyze --server server:9000 --trace a browser.txt")
     expect send("stand-in", "", 2s) == "STATUS a\n"
     expect send("stand-in", "OK done 1 of 1 inconsistencies 0\n", 2s) == "PUT a 0\nEND\n"
     expect send("stand-in", "ERR exists\n", 2s).is_empty()
@@ -696,20 +589,20 @@ test "a trace whose first chunk can't be compared isn't taken for this file's" {
 test "a slow server is waited for, and a chunk that's added during the last comparison is noticed" {
   with_desk(() => {
     listen_at("stand-in", 9000)
-    process =
-      host("desk").start_command("analyze --server server:9000 --trace a --chunk 4 --patience 3s A")
+    process = host("desk")
+      .start_command("analyze --server server:9000 --trace a --chunk 4 --patience 3s browser.txt")
     finished = "OK done 3 of 3 inconsistencies 0\n"
     var turns: List<(Text, Text)> = [
       ("STATUS a\n", "ERR no_trace\n"),
       ("STATUS a\n", "ERR no_trace\n"),
     ]
-    for number, events in chunks_of_a { turns.push((put_request("a", number, events), "OK\n")) }
+    for number, events in browser_chunks { turns.push((put_request("a", number, events), "OK\n")) }
 
     turns.push(("STATUS a\n", finished))
     turns.push(("TASKS a\n", "OK\nEND\n"))
     turns.push(("WORST a\n", "OK\nEND\n"))
     turns.push(("STATUS a\n", finished))
-    for number, events in chunks_of_a {
+    for number, events in browser_chunks {
       turns.push((put_request("a", number, events), "ERR exists\n"))
     }
 
@@ -725,23 +618,28 @@ test "a slow server is waited for, and a chunk that's added during the last comp
   })
 }
 
-fn expect_trace_is_a() {
+fn expect_browser_trace() {
   expect ask("STATUS a") == "OK done 3 of 3 inconsistencies 0\n"
-  for number, events in chunks_of_a { expect put("a", number, events) == "ERR exists\n" }
+  for number, events in browser_chunks { expect put("a", number, events) == "ERR exists\n" }
 }
 
 test "of the commands that race for a name, only those with the winner's file succeed" {
   with_desk(() => {
     _ = start_worker()
-    host("desk").write_file("twin", text_of(file_a).replace("100.000600", "100.000601"))
-    files: List<Text> = ["A", "twin", "A", "twin"]
+    host("desk").write_file("twin.txt", text_of(browser).replace("100.000600", "100.000601"))
+    files: List<Text> = ["browser.txt", "twin.txt", "browser.txt", "twin.txt"]
     runs = simulate(only: [], () => tasks.map(files, file => analyze("--trace a --chunk 4 {file}")))
 
-    winner = if put("a", 1, chunks_of_a[1]) == "ERR exists\n" { "A" } else { "twin" }
+    winner = if put("a", 1, browser_chunks[1]) == "ERR exists\n" {
+      "browser.txt"
+    } else {
+      "twin.txt"
+    }
+
     close("engineer")  // The server has closed it, if the chunk differed.
     for index, run in runs {
       if files[index] == winner {
-        expect run == CommandResult { stdout: answer_a }
+        expect run == CommandResult { stdout: browser_answer }
       } else {
         expect_failure(run, "name is taken")
       }
@@ -754,23 +652,23 @@ test "of the commands that race for a name, only those with the winner's file su
 test "whatever fails at either end, a run that succeeds is right, and a later one finishes" {
   with_desk(() => {
     _ = start_worker()
-    first = simulate(() => analyze("--trace a --chunk 4 --patience 10s A"))
+    first = simulate(() => analyze("--trace a --chunk 4 --patience 10s browser.txt"))
     if first.exit_code == 0 {
-      expect first.stdout == answer_a
-      expect_trace_is_a()
+      expect first.stdout == browser_answer
+      expect_browser_trace()
     } else {
       expect not first.stderr.contains("taken") and not first.stderr.contains("dropped")
     }
 
     _ = start_worker()  // A fault may have killed the first.
-    expect analyze("--trace a --chunk 4 A") == CommandResult { stdout: answer_a }
-    expect_trace_is_a()
+    expect analyze("--trace a --chunk 4 browser.txt") == CommandResult { stdout: browser_answer }
+    expect_browser_trace()
   })
 }
 
 // ## An earlier build's data
 
-// What the build before WORST left after counting `chunks_of_a[0]` and getting SIGTERM.
+// What the build before WORST left after counting `browser_chunks[0]` and getting SIGTERM.
 fn write_earlier_data() {
   hex = """
     0a0a0a0a0a0a0a0a0a0a0a0a0a0a0a0a0a0a0a0a0a0a0a0a0a0a0a0a0a0a0a0a0a0a0a0a0a0a0a0a0a0a0a0a
@@ -793,8 +691,8 @@ test "a worst wait that an earlier build counted has no time until a longer one 
     start([])
     _ = start_worker()
     expect ask("STATUS a") == "OK done 1 of 1 inconsistencies 0\n"
-    expect analyze("--trace a --chunk 4 A")
-      == CommandResult { stdout: answer_a.replace("at 100.000010", "at unknown") }
+    expect analyze("--trace a --chunk 4 browser.txt")
+      == CommandResult { stdout: browser_answer.replace("at 100.000010", "at unknown") }
 
     if each(false, true) { start_and_reconnect() }
     known = "response 9 100000100000 100000400000\n"
