@@ -12,7 +12,7 @@ fn switch_line(state: Str) -> Text {
     + "next_comm=swapper/0 next_pid=0 next_prio=-1"
 }
 
-test "three events are wakeups and one is an exit, except for pid 0" {
+test "the kernel's three wakeups and its exit are read as events, and skipped for pid 0" {
   prefix = each("", "sched:")
   (name, action) = each<(Str, Action)>(
     ("sched_waking", :wakeup(4_194_304)),
@@ -100,7 +100,7 @@ expect read_line("swapper 0 [-01] 9876543.211000000: PERF_RECORD_LOST lost 31") 
 expect read_line("a-1 [012] 1.0: sched_waking: comm=a pid=1 prio=1 target_cpu=003")
   is :event(_, 12, _, _)
 
-test "other lines are skipped, whatever they quote" {
+test "a line that's no scheduler event or notice is skipped, even if it quotes one" {
   quoted = each<Text>(
     "sched_switch: frame 3",
     switch_line("S"),
@@ -189,7 +189,7 @@ fn expect_names_ignored(current: [u8], from: [u8], to: [u8]) {
   expect read_line(concat([current, " 7 [000] 1.000000: PERF_RECORD_LOST lost 1"])) == :lost(0)
 }
 
-test "a task's name never changes how a line is read" (
+test "a task's name never changes how a line is read, in ftrace's or perf's usual layouts" (
   current: List<Piece>,
   from: List<Piece>,
   to: List<Piece>,
@@ -243,11 +243,14 @@ fn expect_name_ignored_in(columns: Columns, name: [u8]) {
   }
 }
 
-test "nor does a name, whichever columns perf prints" (columns: Columns, pieces: List<Piece>) {
+test "a task's name never changes how a line is read, whichever columns perf prints" (
+  columns: Columns,
+  pieces: List<Piece>,
+) {
   expect_name_ignored_in(columns, name_of(pieces))
 }
 
-test "nor does one that's made of two lookalikes, in any of those layouts" {
+test "no name of two lookalikes changes how a line is read, whichever columns perf prints" {
   columns = Columns {
     pids: each(Pids.all),
     has_cpu: each(true, false),

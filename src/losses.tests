@@ -33,7 +33,7 @@ fn left_out(lines: [Str]) -> List<Int> {
 
 const switch_in = "switch 50 0 preempted 7"
 
-test "a wait that spans a loss loses each of its wakeups from before the last one" {
+test "a wait that spans losses loses each of its wakeups from before the last loss" {
   expect left_out(["wakeup 1 7", "lost", switch_in]) == [1]
   expect left_out(["wakeup 50 7", "lost", switch_in]) == [50]
   expect left_out(["wakeup 1 7", "wakeup 2 8", "wakeup 3 7", "lost", "lost", switch_in]) == [1, 3]
@@ -140,11 +140,13 @@ fn expect_only_true_waits(steps: [Step]) {
   })
 }
 
-test "only true waits are measured, and all that no loss falls in" (steps: List<Step>) {
+test "when one CPU loses events, only true waits are measured, and all that no loss falls in" (
+  steps: List<Step>,
+) {
   expect_only_true_waits(steps)
 }
 
-test "so it is for one task, in every order of eight steps" {
+test "only true waits are measured for one task on one CPU, in every order of eight steps" {
   choices = [
     Step { pid: 1, deed: :wake, is_lost: false },
     Step { pid: 1, deed: :run, is_lost: false },

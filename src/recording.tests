@@ -167,7 +167,7 @@ fn seconds_kept(rows: [LossyRow]) -> List<Int> {
   kept
 }
 
-test "every loss is counted, and refuses the file unless that's allowed" (
+test "every loss is counted, and refuses the file unless losses are allowed" (
   rows: List<LossyRow>,
   chunk_size: SmallSize,
   notice: Notice,
@@ -310,7 +310,7 @@ test "whatever each CPU loses, only true waits are measured, and all that overla
   expect_only_true_waits(steps, notice, chunk_size)
 }
 
-test "so it is for one task on two CPUs, in every order of five steps" {
+test "only true waits are measured for one task on two CPUs, in every order of five steps" {
   var choices = List<Step>()
   for cpu in 0..2 {
     for (deed, is_lost) in [(Deed.wake, false), (Deed.run, false), (Deed.run, true)] {
