@@ -3,8 +3,8 @@ import codec
 import server/scenarios { CommandResult, host, kill, send_sigterm, start, wait }
 import ./desk { analyze, analyze_text, expect_failure, with_desk }
 import ./samples {
-  browser, browser_answer, overwritten_start, perf_odd_names, perf_without_cpus, perf_without_pids,
-  text_of, timed_in_ticks,
+  browser, browser_answer, overwritten_start, padded_fields, reused_pid, perf_odd_names,
+  perf_without_cpus, perf_without_pids, text_of, timed_in_ticks,
 }
 import ./scenes { ask, put, start_and_reconnect, start_worker }
 
@@ -81,6 +81,28 @@ test "events from before a buffer's start are left out" {
   })
 }
 
+test "tasks that had the same pid share a line, and a wait that never ends isn't shown" {
+  with_desk(() => {
+    _ = start_worker()
+    expect analyze_text("--trace a", text_of(reused_pid)) == CommandResult {
+      stdout: "events 7 left_out 0 chunks 1 inconsistencies 1\n"
+        + "task 7 count 2 worst 1000000000 at 1.000000 ls\n",
+    }
+
+    expect ask("INCONSISTENCIES a") == "OK\ninconsistency 5 2000200000 unknown\nEND\n"
+  })
+}
+
+test "a recording with no flags and with padded fields is analyzed" {
+  with_desk(() => {
+    _ = start_worker()
+    expect analyze_text("--trace a", text_of(padded_fields)) == CommandResult {
+      stdout: "events 2 left_out 0 chunks 1 inconsistencies 0\n"
+        + "task 7 count 1 worst 30000 at 500.000010 sshd\n",
+    }
+  })
+}
+
 // ## Refusing a file
 
 test "nothing is sent from a file that's refused" {
@@ -106,6 +128,18 @@ test "a file whose clock counts ticks is refused" {
     refused = analyze_text(each("--trace a", "--trace a --allow-lost"), text_of(timed_in_ticks))
     expect_failure(refused, "line 1 ")
     expect refused.stderr.contains("trace_clock")
+    expect ask("STATUS a") == "ERR no_trace\n"
+  })
+}
+
+test "shortened fields, or a newline in a task's name, refuse the file" {
+  with_desk(() => {
+    fields = "comm=sshd pid=7 prio=120 target_cpu=001"
+    (text, reason) = each<(Text, Str)>(
+      (text_of(padded_fields).replace(fields, "sshd:7 [120] CPU:001"), "line 2 "),
+      (text_of(reused_pid).replace("comm=cron", "comm=cron\n"), "line 7 "),
+    )
+    expect_failure(analyze_text(each("--trace a", "--trace a --allow-lost"), text), reason)
     expect ask("STATUS a") == "ERR no_trace\n"
   })
 }

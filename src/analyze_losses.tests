@@ -2,8 +2,8 @@
 import server/scenarios { CommandResult, kill }
 import ./desk { analyze_text, expect_failure, with_desk }
 import ./samples {
-  loss_between_waits, perf_loss_between_waits, perf_wait_ends_in_gap, text_of, wait_ends_in_gap,
-  waits_around_gap,
+  loss_between_waits, perf_loss_between_waits, perf_wait_ends_in_gap, running_before_loss, text_of,
+  wait_ends_in_gap, waits_around_gap,
 }
 import ./scenes { ask, start_and_reconnect, start_worker }
 
@@ -113,6 +113,18 @@ test "a task that's woken on both sides of a loss is measured from the later wak
         + "task 9 count 1 worst 200000 at 201.000000 cron\n"
         + "task 7 count 1 worst 10000 at 201.000300 sshd\n",
     }
+  })
+}
+
+test "the first wait after a loss is missed if its task was running before the loss" {
+  with_desk(() => {
+    _ = start_worker()
+    expect analyze_text("--trace a --allow-lost", text_of(running_before_loss)) == CommandResult {
+      stdout: "events 4 left_out 0 chunks 1 inconsistencies 1 losses 1\n"
+        + "task 7 count 1 worst 10000 at 600.000000 sshd\n",
+    }
+
+    expect ask("INCONSISTENCIES a") == "OK\ninconsistency 7 601500000000 running\nEND\n"
   })
 }
 

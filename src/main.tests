@@ -1,4 +1,5 @@
 // These tests run the real main on a simulated network, disk and clock.
+import io
 import runtime
 import server/scenarios {
   checkpoint, close, power_loss, send_sigterm, set_disk_fault, start, wait, write_bytes,
@@ -441,6 +442,14 @@ test "--lease sets when a chunk is issued again, and how long its first worker m
   })
 }
 
+test "a lease of under a second is refused before the data folder is made" {
+  with_server(() => {
+    run = scenarios.run_command("serve --listen 0.0.0.0:8091 --data new --lease 999ms")
+    expect run.exit_code == 2 and run.stderr.contains("at least 1s")
+    expect scenarios.main_host().run_function(() => io.exists("data") and not io.exists("new"))
+  })
+}
+
 // ## The real worker
 
 test "real workers carry a wait across chunks, and report an inconsistency" {
@@ -470,6 +479,26 @@ test "a real worker carries on after the server restarts" {
     wait(5s)
     expect send("later", "TASKS boot\n") == "OK\ntask 7 count 1 worst 50\nEND\n"
     expect process.stderr().contains("reconnecting")
+  })
+}
+
+test "the largest pid and the longest and shortest waits are measured, and outlast a restart" {
+  with_server(() => {
+    _ = start_worker()
+    expect put("edge", 0, "wakeup 0 7\nwakeup 5 4194304\nswitch 5 0 preempted 4194304\n") == "OK\n"
+    expect put("edge", 1, "switch 9223372036854775807 4194304 dead 7\n") == "OK\n"
+    for _ in 0..2 {
+      expect ask("STATUS edge") == "OK done 2 of 2 inconsistencies 0\n"
+      expect ask("TASKS edge")
+        == "OK\ntask 7 count 1 worst 9223372036854775807\ntask 4194304 count 1 worst 0\nEND\n"
+      expect ask("WORST edge")
+        == "OK\nresponse 7 0 9223372036854775807\nresponse 4194304 5 5\nEND\n"
+      expect ask("HISTOGRAM edge 7")
+        == "OK\nbucket 4611686018427387904 9223372036854775807 1\nEND\n"
+      expect ask("HISTOGRAM edge 4194304") == "OK\nbucket 0 0 1\nEND\n"
+      send_sigterm()
+      start_and_reconnect()
+    }
   })
 }
 

@@ -38,6 +38,24 @@ pub const overwritten_start: List<Text> = [
   "          <idle>-0       [001] d..2.     3.000004: sched_switch: prev_comm=swapper/1 prev_pid=0 prev_prio=120 prev_state=R ==> next_comm=sshd next_pid=7 next_prio=120",
 ]
 
+// Pid 7 is used twice, and cron's wait never ends.
+pub const reused_pid: List<Text> = [
+  "          <idle>-0       [000] d.h3.     1.000000: sched_wakeup: comm=db pid=7 prio=120 target_cpu=000",
+  "          <idle>-0       [000] d..2.     2.000000: sched_switch: prev_comm=swapper/0 prev_pid=0 prev_prio=120 prev_state=R ==> next_comm=db next_pid=7 next_prio=120",
+  "              db-7       [000] .....     2.000100: sched_process_exit: comm=db pid=7 prio=120",
+  "              db-7       [000] d..2.     2.000200: sched_switch: prev_comm=db prev_pid=7 prev_prio=120 prev_state=Z ==> next_comm=bash next_pid=5 next_prio=120",
+  "            bash-5       [000] d..2.     3.000000: sched_wakeup_new: comm=ls pid=7 prio=120 target_cpu=000",
+  "            bash-5       [000] d..2.     3.000005: sched_switch: prev_comm=bash prev_pid=5 prev_prio=120 prev_state=S ==> next_comm=ls next_pid=7 next_prio=120",
+  "              ls-7       [000] d..3.     3.000010: sched_wakeup: comm=cron pid=9 prio=120 target_cpu=000",
+]
+
+// It has no flags, and its fields are padded.
+pub const padded_fields: List<Text> = [
+  "cpus=2",
+  "          <idle>-0     [001]   500.000010: sched_wakeup:         comm=sshd pid=7 prio=120 target_cpu=001",
+  "          <idle>-0     [001]   500.000040: sched_switch:         prev_comm=swapper/1 prev_pid=0 prev_prio=120 prev_state=R ==> next_comm=sshd next_pid=7 next_prio=120",
+]
+
 // From a trace clock that counts ticks.
 pub const timed_in_ticks: List<Text> = [
   "          <idle>-0       [000] d.h3.   3000000: sched_wakeup: comm=sshd pid=7 prio=120 target_cpu=000",
@@ -123,4 +141,13 @@ pub const waits_around_gap: List<Text> = [
   "CPU:0 [LOST 31 EVENTS]",
   "          <idle>-0       [001] d.h3.   400.200000: sched_wakeup: comm=sshd pid=7 prio=120 target_cpu=001",
   "          <idle>-0       [001] d..2.   400.200040: sched_switch: prev_comm=swapper/1 prev_pid=0 prev_prio=120 prev_state=R ==> next_comm=sshd next_pid=7 next_prio=120",
+]
+
+// sshd was running before the loss, and waits for half a second after it.
+pub const running_before_loss: List<Text> = [
+  "          <idle>-0       [000] d.h3.   600.000000: sched_wakeup: comm=sshd pid=7 prio=120 target_cpu=000",
+  "          <idle>-0       [000] d..2.   600.000010: sched_switch: prev_comm=swapper/0 prev_pid=0 prev_prio=120 prev_state=R ==> next_comm=sshd next_pid=7 next_prio=120",
+  "CPU:0 [LOST 31 EVENTS]",
+  "          <idle>-0       [000] d.h3.   601.000000: sched_wakeup: comm=sshd pid=7 prio=120 target_cpu=000",
+  "          <idle>-0       [000] d..2.   601.500000: sched_switch: prev_comm=swapper/0 prev_pid=0 prev_prio=120 prev_state=R ==> next_comm=sshd next_pid=7 next_prio=120",
 ]

@@ -1,5 +1,5 @@
-// Runs the built `analyze` on large files, and against a server that's really out of room. PROGRAM
-// is the program's path, and PORT is a free port.
+// Runs the built `analyze` on large files, on a pipe, and against a server that's really out of
+// room. PROGRAM is the program's path, and PORT is a free port.
 import exec
 import io
 import net
@@ -7,9 +7,12 @@ import settings
 import tasks
 import ./harness { Client, connect, start_worker, with_server }
 
+fn analyze_words(port: net.Port) -> List<Text> {
+  ["analyze", "--server", "127.0.0.1:{port}", "--trace", "d"]
+}
+
 fn start_analyze(port: net.Port, arguments: [Text], memory: Setting = "1G") -> exec.Child {
-  words: List<Text> = ["analyze", "--server", "127.0.0.1:{port}", "--trace", "d"]
-  harness.start(words + arguments, memory)
+  harness.start(analyze_words(port) + arguments, memory)
 }
 
 fn expect_answer(take child: exec.Child, expected: Str) {
@@ -113,8 +116,31 @@ fn go_past_losses(port: net.Port) {
   _ = take worker
 }
 
+// The command's standard input is a pipe that carries a good recording.
+fn refuse_a_folder_and_a_pipe(port: net.Port) {
+  io.make_folders("folder")
+  files: List<Text> = ["folder", "/dev/stdin"]
+  for file in files {
+    run = exec.run(
+      harness.command(analyze_words(port) + [file]),
+      exec.Start { input_permit: exec.any_input() },
+      timeout: 30s,
+      input: (round.join("\n") + "\n").bytes,
+    )
+    if run.status is not :exited(1) or not run.unchecked_output.is_empty() {
+      panic("{file} wasn't refused")
+    }
+
+    if not run.error.contains("plain file") { panic("{file} gave {run.error.utf8_lossy()}") }
+  }
+
+  var client = connect(port)
+  client.expect_reply("STATUS d\n", "ERR no_trace")
+}
+
 fn main() {
   port = settings.port("PORT") else panic("PORT isn't set")
+  with_server(port, "refused", "128M", () => refuse_a_folder_and_a_pipe(port))
   with_server(port, "memory", "128M", () => wait_for_memory(port))
   with_server(port, "connections", "64M", () => wait_for_a_connection(port))
   with_server(port, "backlog", "2G", () => wait_for_the_backlog(port))

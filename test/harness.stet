@@ -40,16 +40,19 @@ pub fn Client.expect_closed(edit self) {
 
 // ## Processes
 
+pub fn command(arguments: [Text]) -> Command {
+  exec.any_program(Env.get("PROGRAM") else panic("PROGRAM isn't set"), arguments)
+}
+
 // The process is killed when the result is dropped. With no `memory`, its limit is the machine's.
 pub fn start(arguments: [Text], memory: Setting? = none) -> exec.Child {
-  program = Env.get("PROGRAM") else panic("PROGRAM isn't set")
   var options = exec.Start { output: :pipe, error: :inherit }
   if memory is some(value) {
     options.settings.push(exec.EnvVar { name: "STET_MEMORY", value })
   }
 
-  :started(child) = exec.start(exec.any_program(program, arguments), options)
-    else panic("{arguments[0]} didn't start")
+  :started(child) =
+    exec.start(command(arguments), options) else panic("{arguments[0]} didn't start")
   child
 }
 
