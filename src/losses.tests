@@ -4,7 +4,7 @@ import ./replay { Response }
 
 fn kept_of(events: [Event], take gaps: Gaps) -> List<Event> {
   var search = Search.new(gaps), kept = List<Event>()
-  for event in events { search.add(event) }
+  for position, event in events { search.add(position, event) }
 
   for position, event in events {
     if not search.doubts.covers(position, event) { kept.push(event) }
@@ -20,10 +20,10 @@ fn left_out(lines: [Str]) -> List<Int> {
     (text, place) = line.cut_text(" on ")
     cpu = (place else "0").to_int().map(number => Cpu(number))
     if text == "lost" {
-      gaps.add_loss(cpu)
+      gaps.add_loss(recorded.size, cpu)
     } else {
+      gaps.add_event(recorded.size, cpu else panic("a bad CPU"))
       recorded.push(protocol.parse_event(text) else panic("a bad event"))
-      gaps.add_event(cpu else panic("a bad CPU"))
     }
   }
 
@@ -61,12 +61,15 @@ test "a gap isn't cut short by another loss, and one whose CPU isn't known start
 
 test "a task's waits in one gap take one span, unless a wakeup that's kept comes between them" {
   var gaps = Gaps.new()
-  gaps.position = 300
-  gaps.add_loss(0)
+  gaps.add_loss(300, 0)
   var search = Search.new(gaps)
   for time in 0..100 {
-    for action in [Action.wakeup(7), :switch(none, :sleeping, 7), :switch(7, :sleeping, none)] {
-      search.add(Event { time, action })
+    for index, action in [
+      Action.wakeup(7),
+      :switch(none, :sleeping, 7),
+      :switch(7, :sleeping, none),
+    ] {
+      search.add(3 * time + index, Event { time, action })
     }
   }
 
@@ -114,10 +117,10 @@ fn expect_only_true_waits(steps: [Step]) {
   var recorded = List<Event>(), gaps = Gaps.new()
   for time, step in steps {
     if step.is_lost {
-      gaps.add_loss(0)
+      gaps.add_loss(recorded.size, 0)
     } else {
+      gaps.add_event(recorded.size, 0)
       recorded.push(Event { time, action: action_of(step) })
-      gaps.add_event(0)
     }
   }
 

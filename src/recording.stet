@@ -3,11 +3,9 @@
 import io
 import ./events { Event, Pid }
 import ./fingerprint { Fingerprint, Hasher }
-import ./kernel_text { Line, Naming }
+import ./kernel_text { Naming }
+import ./line_reader { LineReader, Place, Position }
 import ./losses { Doubts, Gaps, Search }
-
-// An event's fields end long before this. The rest of a longer line isn't kept.
-const max_line_start = 64 << 10
 
 pub type Problem =
   | not_a_file
@@ -33,7 +31,7 @@ pub Problem is Shown {
 pub type Recording {
   file: io.File,
   chunk_size: Size,
-  start: Size = 0,                // The events before this offset are left out.
+  start: Place = Place {},        // The events before this are left out.
   doubts: Doubts = Doubts.new(),  // So are these wakeups.
   pub readonly left_out: Size = 0,
   pub readonly loss_count: Size = 0,
@@ -49,19 +47,19 @@ pub fn check(path: Path, chunk_size: Size, allow_lost: Bool) -> Recording {
   file = io.open(path)
   if file.stat().kind is not :file { fail Problem.not_a_file }
 
-  var reader = file.reader(), tally = Tally { chunk_size }, line_number = 0
+  var reader = LineReader.new(file), tally = Tally { chunk_size }, line_number = 0
   var recording = Recording { file, chunk_size }, gaps = Gaps.new()
-  while reader.fill(max_line_start) > 0 {
+  while reader.read((place, line) => {
     line_number += 1
-    match next_line(reader) {
+    match line {
       :event(event, cpu, first, second) => {
         recording.keep_name(first)
         if second is some(naming) { recording.keep_name(naming) }
         tally.add(event)
-        gaps.add_event(cpu)
+        gaps.add_event(place.position, cpu)
       }
       :buffer_started => {
-        recording.start = reader.position()
+        recording.start = place
         recording.left_out += tally.event_count
         tally = Tally { chunk_size }
         gaps = Gaps.new()
@@ -71,13 +69,11 @@ pub fn check(path: Path, chunk_size: Size, allow_lost: Bool) -> Recording {
       :lost(cpu) => {
         if not allow_lost { fail Problem.lost(line_number) }
         recording.loss_count += 1
-        gaps.add_loss(cpu)
+        gaps.add_loss(place.position, cpu)
       }
       :other => {}
     }
-
-    skip_line(edit reader)
-  }
+  }) {}
 
   if tally.event_count == 0 { fail Problem.no_events }
   recording.set_chunks(tally)
@@ -87,7 +83,7 @@ pub fn check(path: Path, chunk_size: Size, allow_lost: Bool) -> Recording {
 
 fn Recording.find_doubts(self, take gaps: Gaps) -> Doubts {
   var search = Search.new(gaps)
-  @each_chunk((_, events) => for event in events { search.add(event) })
+  @each_event((position, event) => search.add(position, event))
   search.doubts
 }
 
@@ -96,12 +92,7 @@ fn Recording.leave_out(edit self, take doubts: Doubts) {
   if doubts.is_empty() { return }
 
   var tally = Tally { chunk_size: @chunk_size }
-  @each_chunk(
-    (number, events) => for index, event in events {
-      if not doubts.covers(number * @chunk_size + index, event) { tally.add(event) }
-    }
-  )
-
+  @each_event((position, event) => if not doubts.covers(position, event) { tally.add(event) })
   @doubts = doubts
   @left_out += @event_count - tally.event_count
   @set_chunks(tally)
@@ -143,31 +134,33 @@ pub fn Recording.name_of(self, pid: Pid) -> [u8]? { (try @names.get(pid))[..] }
 
 // Passes on each chunk's number and events, in order. It fails before one that has changed.
 pub fn Recording.each_chunk<E>(self, handle: fn(Size, [Event]) fails E) {
-  var reader = @file.reader(at: @start), events = List<Event>(), position = 0
-  for number, checked in @fingerprints {
-    size = min(@chunk_size, @event_count - number * @chunk_size)
+  var reader = LineReader.new(@file, @start), events = List<Event>()
+  for number in 0..@chunk_count() {
     events.clear()
-    while events.size < size and reader.fill(max_line_start) > 0 {
-      if next_line(reader) is :event(event, _, _, _) {
-        if not @doubts.covers(position, event) { events.push(event) }
-        position += 1
-      }
-
-      skip_line(edit reader)
-    }
-
-    if fingerprint.of(events) != checked { fail Problem.changed }
+    @read_chunk(edit reader, number, (_, event) => events.push(event))
     handle(number, events)
   }
 }
 
-fn next_line(reader: io.Reader) -> Line {
-  kernel_text.read_line(reader.buffered().first_items(max_line_start).cut('\n').0)
+fn Recording.each_event(self, handle: fn(Position, Event)) {
+  var reader = LineReader.new(@file, @start)
+  for number in 0..@chunk_count() { @read_chunk(edit reader, number, handle) }
 }
 
-fn skip_line(edit reader: io.Reader) {
-  while reader.fill(1) > 0 {
-    if reader.buffered().find('\n') is some(end) { return reader.skip(end + 1) }
-    reader.skip(reader.buffered().size)
+// Passes on the events of the chunk that the reader has come to, and then fails if they've changed.
+fn Recording.read_chunk(self, edit reader: LineReader, number: Size, handle: fn(Position, Event)) {
+  var hasher = Hasher.new(), missing = min(@chunk_size, @event_count - number * @chunk_size)
+  while missing > 0 {
+    has_read = reader.read((place, line) => {
+      if line is :event(event, _, _, _) and not @doubts.covers(place.position, event) {
+        handle(place.position, event)
+        hasher.add(event)
+        missing -= 1
+      }
+    })
+
+    if not has_read { fail Problem.changed }
   }
+
+  if hasher.fingerprint() != @fingerprints[number] { fail Problem.changed }
 }

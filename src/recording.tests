@@ -1,5 +1,6 @@
 import system { FakeDisk }
 import ./events { Action }
+import ./line_reader { max_line_start }
 import ./replay { Response }
 
 with Fs, Disk, FileInfo, FileControl = FakeDisk.new()
