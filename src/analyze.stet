@@ -31,7 +31,7 @@ pub fn run(
   send_chunks(edit trace, checked)
   trace.wait_until_counted()
 
-  var answer = "events {checked.event_count} left_out {checked.left_out} "
+  var answer = "events {checked.event_count()} left_out {checked.left_out} "
     + "chunks {checked.chunk_count()} inconsistencies {trace.inconsistencies}"
   if allow_lost { answer.add(" losses {checked.loss_count}") }
   answer.add("\n")

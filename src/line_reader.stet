@@ -12,9 +12,14 @@ pub type Position = Size
 // Where a line begins.
 pub data Place { offset: Size = 0, position: Position = 0 }
 
+pub fn each_line<E>(file: io.File, handle: fn(Place, Line) fails E) {
+  var reader = LineReader.new(file, Place {})
+  while reader.read(handle) {}
+}
+
 pub unique type LineReader { input: io.Reader, position: Position }
 
-pub fn LineReader.new(file: io.File, start: Place = Place {}) -> LineReader {
+pub fn LineReader.new(file: io.File, start: Place) -> LineReader {
   LineReader { input: file.reader(at: start.offset), position: start.position }
 }
 

@@ -56,14 +56,14 @@ fn Doubts.add(edit self, pid: Pid, span: Span, can_join: Bool) {
 
 // Replays a recording as a worker would, to see which waits would be measured.
 pub type Search {
-  gaps: Gaps,
+  gaps: read Gaps,
   tasks: TaskTable = Map(),
   wait_starts: Map<Pid, Position> = Map(),
   joinable: Set<Pid> = Set(),  // No wakeup of these has been kept since their last span.
   pub readonly doubts: Doubts = Doubts {},
 }
 
-pub fn Search.new(take gaps: Gaps) -> Search { Search { gaps } }
+pub fn Search.new(gaps: Gaps) -> Search { Search { gaps } }
 
 pub fn Search.add(edit self, position: Position, event: Event) {
   if event.action is :wakeup(pid) and @tasks.get(pid) is not some(:woken(_)) {

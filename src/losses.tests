@@ -2,7 +2,7 @@ import ./events { Action, Departure }
 import ./protocol
 import ./replay { Response }
 
-fn kept_of(events: [Event], take gaps: Gaps) -> List<Event> {
+fn kept_of(events: [Event], gaps: Gaps) -> List<Event> {
   var search = Search.new(gaps), kept = List<Event>()
   for position, event in events { search.add(position, event) }
 

@@ -59,7 +59,7 @@ test "the events after the last restart of a buffer are cut into chunks, in the 
   recording = checked(text, chunk_size)
   expect seconds_in(recording) == kept.chunks(chunk_size).map(chunk => copy chunk)
   expect recording.chunk_count() == kept.size.ceil_div(chunk_size)
-  expect recording.event_count == kept.size
+  expect recording.event_count() == kept.size
   expect recording.left_out == rows.count(row => row is :event) - kept.size
 }
 
@@ -199,7 +199,7 @@ test "every loss is counted, and refuses the file unless losses are allowed" (
 
   recording = checked(text, chunk_size, allow_lost)
   expect seconds_in(recording) == kept.chunks(chunk_size).map(chunk => copy chunk)
-  expect recording.event_count == kept.size
+  expect recording.event_count() == kept.size
   expect recording.left_out == text.count("sched_") - kept.size
   expect recording.loss_count == rows.count(row => row is :loss)
 }
