@@ -29,9 +29,12 @@ pub fn Gaps.add_loss(edit self, position: Position, cpu: Cpu?) {
   @spans.push(Span { start, end: position })
 }
 
-// Where the last gap to have started by this position ends, which may be later.
-fn Gaps.last_end(self, position: Position) -> Position? {
-  @spans[..@spans.partition_point(gap => gap.start <= position)].last()?.end
+// A wait that overlaps a gap loses its wakeups from before that loss's line. Of several gaps, the
+// last to start also ends last.
+fn Gaps.part_in_doubt(self, wait: Span) -> Span? {
+  gap = try @spans[..@spans.partition_point(gap => gap.start <= wait.end)].last()
+  if gap.end <= wait.start { return none }
+  Span { start: wait.start, end: min(gap.end, wait.end) }
 }
 
 pub type Doubts { spans: Map<Pid, List<Span>> = Map() }  // Each task's are in order.
@@ -48,36 +51,44 @@ pub fn Doubts.covers(self, position: Position, event: Event) -> Bool {
 }
 
 // One gap can hold most of a recording, so a task's spans are joined where no wakeup that's kept
-// comes between them.
-fn Doubts.add(edit self, pid: Pid, span: Span, can_join: Bool) {
+// comes between them. `earlier_wakeup` is the task's last one before this span, if that's known.
+fn Doubts.add(edit self, pid: Pid, span: Span, earlier_wakeup: Position?) {
   edit spans = @spans.get_or_insert(pid, [])
-  if can_join and edit spans.last() is some(last) { last.end = span.end } else { spans.push(span) }
+  if edit spans.last() is some(last) and earlier_wakeup is some(earlier) and earlier < last.end {
+    last.end = span.end
+  } else {
+    spans.push(span)
+  }
 }
+
+// Where a task's latest wait had its first and last wakeups, and where the one before those came.
+data Wakeups { first: Position, last: Position, earlier: Position? }
 
 // Replays a recording as a worker would, to see which waits would be measured.
 pub type Search {
   gaps: read Gaps,
   tasks: TaskTable = Map(),
-  wait_starts: Map<Pid, Position> = Map(),
-  joinable: Set<Pid> = Set(),  // No wakeup of these has been kept since their last span.
+  wakeups: Map<Pid, Wakeups> = Map(),  // A task is forgotten after a wait that isn't in doubt.
   pub readonly doubts: Doubts = Doubts {},
 }
 
 pub fn Search.new(gaps: Gaps) -> Search { Search { gaps } }
 
 pub fn Search.add(edit self, position: Position, event: Event) {
-  if event.action is :wakeup(pid) and @tasks.get(pid) is not some(:woken(_)) {
-    if @wait_starts.has(pid) { @joinable.swap_remove(pid) }  // Its last wakeup was never measured.
-    @wait_starts[pid] = position
-  }
+  if event.action is :wakeup(pid) { @note_wakeup(position, pid) }
 
-  if replay.apply(edit @tasks, event) is some(:response(response)) {
-    pid = response.pid
-    start = @wait_starts.swap_remove(pid) else panic("a measured wait had no wakeup")
-    can_join = @joinable.swap_remove(pid)
-    if @gaps.last_end(position) is some(end) and start < end {
-      @doubts.add(pid, Span { start, end: min(end, position) }, can_join)
-      if position <= end { @joinable.add(pid) }
-    }
+  some(:response(response)) = replay.apply(edit @tasks, event) else return
+  wakeups = @wakeups.get(response.pid) else panic("a measured wait had no wakeup")
+  match @gaps.part_in_doubt(Span { start: wakeups.first, end: position }) {
+    some(span) => @doubts.add(response.pid, span, wakeups.earlier)
+    none => _ = @wakeups.swap_remove(response.pid)
+  }
+}
+
+fn Search.note_wakeup(edit self, position: Position, pid: Pid) {
+  if @tasks.get(pid) is some(:woken(_)) {
+    @wakeups[pid].last = position
+  } else {
+    @wakeups[pid] = Wakeups { first: position, last: position, earlier: @wakeups.get(pid)?.last }
   }
 }
