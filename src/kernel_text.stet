@@ -22,45 +22,76 @@ pub type Line =
   | unreadable
   | other
 
-type Kind = wakeup | exit | switch
-
 pub fn read_line(line: [u8]) -> Line {
   text = line.trim()
+  heading = find_heading(text) else return read_notice(text)
+  match heading.kind {
+    :wakeup | :exit | :switch => read_event(heading)
+    :loss => :lost(parse_cpu(heading.cpu))
+    :other => :other
+  }
+}
+
+// ## Headings
+
+type Kind = wakeup | exit | switch | loss | other
+
+// What follows the running task's name and pid, as in `[001] d..2. 7.000010: sched_switch:`.
+// `fields` is the rest of the line.
+data Heading { cpu: [u8], time: [u8], kind: Kind, fields: [u8] }
+
+// The first heading that isn't in the task's name. Any later one is only quoted by its event.
+fn find_heading(text: [u8]) -> Heading? {
   var words = Words { rest: text }
   while not words.rest.is_empty() {
     word = words.take_word()
-    if not is_in_brackets(word) or is_in_name(text, words.rest) { continue }
-    cpu = word.trim_chars(brackets)
+    if not is_in_brackets(word) { continue }
 
-    // This may still be part of the task's name, so `words` stays where it is.
-    var ahead = Words { rest: words.rest }
-    flags = ahead.take_word()
-    time = if flags.ends_with(":") { flags } else { ahead.take_word() }
-    event = ahead.take_word()
-
-    // A task's name has no room for a heading that ends in one of these.
-    if event.starts_with("PERF_RECORD_LOST") { return :lost(parse_cpu(cpu)) }
-    if kind_of(event) is some(kind) {
-      return read_event(kind, cpu, time, ahead.rest) else :unreadable
-    }
-
-    // Nor does it reach this far. What follows is another event's, even if it looks like a heading.
-    if time.ends_with(":")
-        and event.ends_with(":")
-        and text.size - ahead.rest.size > max_name_size {
-      return :other
-    }
+    heading = parse_heading(word.trim_chars(brackets), words.rest) else continue
+    if not starts_in_name(text, words.rest, heading) { return heading }
   }
 
-  read_notice(text)
+  none
 }
 
-// Whether all of the text before `rest` is part of the task's name. In perf's text, the name comes
-// just before the pid, or the CPU if there are no pids. It may hold words that look like those too,
-// so it ends at the last within reach.
-fn is_in_name(text: [u8], rest: [u8]) -> Bool {
+fn parse_heading(cpu: [u8], after_cpu: [u8]) -> Heading? {
+  var words = Words { rest: after_cpu }
+  time = words.take_time()
+  event = words.take_word()
+  kind = kind_of(event)
+
+  // One of our events is known by its name, even if its time is damaged. Others have only colons.
+  if kind is :other and not (time.ends_with(":") and event.ends_with(":")) { return none }
+  Heading { cpu, time, kind, fields: words.rest }
+}
+
+fn kind_of(event: [u8]) -> Kind {
+  if event.starts_with("PERF_RECORD_LOST") { return :loss }
+
+  name = event.strip_prefix("sched:") else event
+  text = (name.strip_suffix(":") else name).utf8() else return :other
+  match text {
+    "sched_waking" | "sched_wakeup" | "sched_wakeup_new" => :wakeup
+    "sched_process_exit" => :exit
+    "sched_switch" => :switch
+    else => :other
+  }
+}
+
+// A name can hold what looks like a whole heading, as `[1] 2.0: z:` does, or just its CPU, as
+// `x [1]` does. The name begins the text, and a real heading is too long to end within its reach.
+fn starts_in_name(text: [u8], after_cpu: [u8], heading: Heading) -> Bool {
+  is_within_reach(text, heading.fields) or has_later_pid_or_cpu(text, after_cpu)
+}
+
+// Whether the text before `rest` is short enough to be a name.
+fn is_within_reach(text: [u8], rest: [u8]) -> Bool { text.size - rest.size <= max_name_size }
+
+// In perf's text, the name comes just before the pid, or the CPU if there are no pids. It may hold
+// words that look like those too, so it ends at the last within reach.
+fn has_later_pid_or_cpu(text: [u8], rest: [u8]) -> Bool {
   var words = Words { rest }
-  while not words.rest.is_empty() and text.size - words.rest.size <= max_name_size {
+  while not words.rest.is_empty() and is_within_reach(text, words.rest) {
     word = words.take_word()
     if is_in_brackets(word) or is_perf_pid(word) { return true }
   }
@@ -72,6 +103,8 @@ fn is_in_brackets(word: [u8]) -> Bool { word.starts_with("[") and word.ends_with
 
 // Such as 42, -1 or 41/42.
 fn is_perf_pid(word: [u8]) -> Bool { word.split('/').all(part => part.to_int() is not none) }
+
+// ## Lines with no heading
 
 fn read_notice(text: [u8]) -> Line {
   notice = text.utf8_lossy()
@@ -86,36 +119,36 @@ fn read_notice(text: [u8]) -> Line {
   :lost(parse_cpu(cpu.strip_prefix("CPU:") else return :other))
 }
 
-fn kind_of(word: [u8]) -> Kind? {
-  name = word.strip_prefix("sched:") else word
-  match try (name.strip_suffix(":") else name).utf8() {
-    "sched_waking" | "sched_wakeup" | "sched_wakeup_new" => :wakeup
-    "sched_process_exit" => :exit
-    "sched_switch" => :switch
-    else => none
-  }
-}
+// ## Events
 
-fn read_event(kind: Kind, cpu_digits: [u8], time_word: [u8], fields: [u8]) -> Line? {
-  cpu = try parse_cpu(cpu_digits)
-  stamp = try time_word.strip_suffix(":")
+fn read_event(heading: Heading) -> Line {
+  cpu = parse_cpu(heading.cpu) else return :unreadable
+  stamp = heading.time.strip_suffix(":") else return :unreadable
   if not stamp.is_empty() and stamp.all(byte => byte.is_digit()) { return :ticks }
 
-  time = try parse_seconds(stamp)
-  var words = Words { rest: fields }
-  if kind is :switch {
-    from = try words.take_task("prev_comm=", " prev_pid=", "prev_prio=")
-    departure = try departure_of(try words.take_word().strip_prefix("prev_state="))
-    if words.take_word() != "==>".bytes { return none }
-    to = try words.take_task("next_comm=", " next_pid=", "next_prio=")
+  time = parse_seconds(stamp) else return :unreadable
+  if heading.kind is :switch {
+    (from, departure, to) = parse_switch(heading.fields) else return :unreadable
     return :event(Event { time, action: :switch(from.pid, departure, to.pid) }, cpu, from, to)
   }
 
-  task = try words.take_task("comm=", " pid=", "prio=")
+  var words = Words { rest: heading.fields }
+  task = words.take_task("comm=", " pid=", "prio=") else return :unreadable
   pid = task.pid else return :other
-  action: Action = if kind is :exit { :exit(pid) } else { :wakeup(pid) }
+  action: Action = if heading.kind is :exit { :exit(pid) } else { :wakeup(pid) }
   :event(Event { time, action }, cpu, task, none)
 }
+
+fn parse_switch(fields: [u8]) -> (Naming, Departure, Naming)? {
+  var words = Words { rest: fields }
+  from = try words.take_task("prev_comm=", " prev_pid=", "prev_prio=")
+  departure = try departure_of(try words.take_word().strip_prefix("prev_state="))
+  if words.take_word() != "==>".bytes { return none }
+  to = try words.take_task("next_comm=", " next_pid=", "next_prio=")
+  (from, departure, to)
+}
+
+// ## Words and numbers
 
 // The part of a line that hasn't been read yet.
 type Words { rest: [u8] }
@@ -125,6 +158,12 @@ fn Words.take_word(edit self) -> [u8] {
   size = text.find_or_end(' ')
   @rest = text[size..]
   text[..size]
+}
+
+// A time ends with a colon, and may have one word before it: ftrace's flags, or perf's mode.
+fn Words.take_time(edit self) -> [u8] {
+  word = @take_word()
+  if word.ends_with(":") { word } else { @take_word() }
 }
 
 fn Words.take_task(edit self, name_key: Str, pid_key: Str, priority_key: Str) -> Naming? {
