@@ -161,20 +161,53 @@ pub fn view_message(view: View) -> Text {
   "OK\n{body}END\n"
 }
 
-// The chunks counted, the chunks added and the inconsistencies in an answer to STATUS.
-pub fn parse_status(line: Str) -> (Size, Size, Size)? {
+fn worst_first(summaries: [TaskSummary]) -> List<TaskSummary> {
+  summaries.sorted_by(task => (-task.worst, task.pid))
+}
+
+// ## Answers, as a sender reads them
+
+// `no_room` is any refusal that may pass.
+pub type ReplyKind = ok | exists | differs | no_trace | gap | no_room | other
+
+// A reply's first line.
+pub data Reply { line: Text, kind: ReplyKind }
+
+pub fn parse_reply(take line: Text) -> Reply {
+  kind: ReplyKind = match line {
+    "OK" => :ok
+    "ERR exists" => :exists
+    "ERR differs" => :differs
+    "ERR no_trace" => :no_trace
+    "ERR gap" => :gap
+    "ERR full" | "ERR unavailable" | "ERR busy" => :no_room
+    else => :other
+  }
+
+  Reply { line, kind }
+}
+
+// An answer to STATUS. `counted` and `added` are numbers of chunks.
+pub data Status { counted: Size, added: Size, inconsistencies: Size }
+
+pub fn parse_status(line: Str) -> Status? {
   ["OK", "done", done, "of", added, "inconsistencies", found] = line.words().list() else return none
-  (try parse_size(done), try parse_size(added), try parse_size(found))
+  Status {
+    counted: try parse_size(done),
+    added: try parse_size(added),
+    inconsistencies: try parse_size(found),
+  }
 }
 
 // A line of an answer to TASKS.
-pub fn parse_summary(line: Str) -> TaskSummary? {
+pub data TaskTotals { pid: Pid, count: Size, worst: Nanos }
+
+pub fn parse_totals(line: Str) -> TaskTotals? {
   ["task", pid, "count", count, "worst", worst] = line.words().list() else return none
-  TaskSummary {
+  TaskTotals {
     pid: try parse_pid(pid),
     count: try parse_size(count),
     worst: try parse_nanos(worst),
-    worst_woken_at: none,
   }
 }
 
@@ -182,10 +215,6 @@ pub fn parse_summary(line: Str) -> TaskSummary? {
 pub fn parse_response(line: Str) -> Response? {
   :response(response) = try parse_finding(line) else return none
   response
-}
-
-fn worst_first(summaries: [TaskSummary]) -> List<TaskSummary> {
-  summaries.sorted_by(task => (-task.worst, task.pid))
 }
 
 // ## Task states

@@ -7,7 +7,7 @@ import tasks
 import server/listener
 import ./blocks { Violation }
 import ./events { Event }
-import ./protocol
+import ./protocol { Reply }
 import ./queries { TaskSummary }
 import ./state { TraceName }
 
@@ -76,13 +76,14 @@ pub fn Sender.new(
 // empty copy has to be told that it differs.
 pub fn Sender.check_can_compare(edit self) {
   @keep_trying((sender, _) => {
-    sender.check_status()
+    sender.update_progress()
     if sender.counted == 0 { return }
-    match sender.ask(protocol.put_message(sender.name, 0, [])) {
-      "ERR differs" => sender.link = none
-      "ERR exists" => fail Problem.taken
-      "OK" => fail Problem.dropped
-      reply => fail problem_with(reply)
+    reply = sender.ask(protocol.put_message(sender.name, 0, []))
+    match reply.kind {
+      :differs => sender.link = none  // The server has closed it.
+      :exists => fail Problem.taken
+      :ok => fail Problem.dropped
+      else => fail problem_with(reply)
     }
   })
 }
@@ -94,7 +95,7 @@ pub fn Sender.send_chunk(edit self, number: Size, events: [Event]) {
   message = protocol.put_message(@name, number, events)
   @keep_trying((sender, is_retry) => {
     // While the server is full, this is how we see that chunks are being counted.
-    if number == 0 or is_retry { sender.check_status() }
+    if number == 0 or is_retry { sender.update_progress() }
 
     // While we waited, another recording may have taken the name, and reached the same length.
     if is_retry and 0 < number and number == sender.added { sender.put(number - 1, previous) }
@@ -106,17 +107,22 @@ pub fn Sender.send_chunk(edit self, number: Size, events: [Event]) {
 
 pub fn Sender.wait_until_counted(edit self) {
   @keep_trying((sender, _) => {
-    sender.check_status()
+    sender.update_progress()
     if sender.counted < sender.chunk_count { fail Setback.uncounted }
   })
 }
 
 // What TASKS and WORST show, in their order.
 pub fn Sender.read_tasks(edit self) -> List<TaskSummary> {
-  summaries = @keep_trying((sender, _) => sender.read_list("TASKS", protocol.parse_summary))
+  totals = @keep_trying((sender, _) => sender.read_list("TASKS", protocol.parse_totals))
   waits = @keep_trying((sender, _) => sender.read_list("WORST", protocol.parse_response))
   woken_at = Map.of(waits, wait => (wait.pid, wait.woken_at))
-  summaries.map(task => TaskSummary { ..task, worst_woken_at: woken_at.get(task.pid) })
+  totals.map(task => TaskSummary {
+    pid: task.pid,
+    count: task.count,
+    worst: task.worst,
+    worst_woken_at: woken_at.get(task.pid),
+  })
 }
 
 // ## Trying again
@@ -168,22 +174,24 @@ fn Sender.progress(self) -> Progress {
 
 // ## Requests
 
-fn Sender.check_status(edit self) {
+// Records how far the trace has got, and fails if that shows that it's no longer ours.
+fn Sender.update_progress(edit self) {
   reply = @ask("STATUS {@name}\n")
-  if reply == "ERR no_trace" and @added == 0 { return }
-  (counted, added, inconsistencies) = protocol.parse_status(reply) else fail problem_with(reply)
-  if added < @added or counted < @counted { fail Problem.dropped }
-  if added > @chunk_count { fail Problem.taken }
-  @added = added
-  @counted = counted
-  @inconsistencies = inconsistencies
+  if reply.kind is :no_trace and @added == 0 { return }
+  status = protocol.parse_status(reply.line) else fail problem_with(reply)
+  if status.added < @added or status.counted < @counted { fail Problem.dropped }
+  if status.added > @chunk_count { fail Problem.taken }
+  @added = status.added
+  @counted = status.counted
+  @inconsistencies = status.inconsistencies
 }
 
 fn Sender.put(edit self, number: Size, message: Str) {
-  match @ask(message) {
-    "OK" => if number < @added { fail Problem.dropped }
-    "ERR exists" => {}
-    reply => fail problem_with(reply)
+  reply = @ask(message)
+  match reply.kind {
+    :ok => if number < @added { fail Problem.dropped }
+    :exists => {}
+    else => fail problem_with(reply)
   }
 
   @added = max(@added, number + 1)
@@ -191,7 +199,7 @@ fn Sender.put(edit self, number: Size, message: Str) {
 
 fn Sender.read_list<T: Owned>(edit self, request: Str, parse: fn(Str) -> T?) -> List<T> {
   reply = @ask("{request} {@name}\n")
-  if reply != "OK" { fail problem_with(reply) }
+  if reply.kind is not :ok { fail problem_with(reply) }
 
   var items = List<T>()
   edit link = @link else panic("a reply came on no connection")
@@ -203,16 +211,15 @@ fn Sender.read_list<T: Owned>(edit self, request: Str, parse: fn(Str) -> T?) -> 
   items
 }
 
-fn problem_with(reply: Str) -> Problem {
-  match reply {
-    "ERR differs" => :taken
-    "ERR no_trace" | "ERR gap" => :dropped
-    else => :unexpected(reply)
+fn problem_with(reply: Reply) -> Problem {
+  match reply.kind {
+    :differs => :taken
+    :no_trace | :gap => :dropped
+    else => :unexpected(reply.line)
   }
 }
 
-// Returns the first line of the reply.
-fn Sender.ask(edit self, request: Str) -> Text {
+fn Sender.ask(edit self, request: Str) -> Reply {
   if @link is none {
     socket = net.connect(@server.host, @server.port) catch e { fail Setback.unreachable(e) }
     connection = listener.wrap_outgoing(socket.id(), server_timeout)
@@ -221,7 +228,7 @@ fn Sender.ask(edit self, request: Str) -> Text {
 
   edit link = @link else panic("the connection was just made")
   link.connection.send(request)
-  reply = blocks.read_text_line(edit link.connection)
-  if reply is "ERR full" | "ERR unavailable" | "ERR busy" { fail Setback.refused(reply) }
+  reply = protocol.parse_reply(blocks.read_text_line(edit link.connection))
+  if reply.kind is :no_room { fail Setback.refused(reply.line) }
   reply
 }
