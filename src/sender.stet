@@ -1,5 +1,4 @@
 // The engineer's side of the protocol, for one trace that's to hold one recording.
-import backoff
 import error
 import net
 import settings
@@ -7,13 +6,12 @@ import tasks
 import server/listener
 import ./blocks { Violation }
 import ./events { Event }
+import ./patience { Patience }
 import ./protocol { Reply }
 import ./queries { TaskSummary }
 import ./state { TraceName }
 
 const server_timeout = 30s  // A server that has lost power doesn't close its connections.
-const first_delay = 10ms
-const max_delay = 1s
 
 // Something that may pass, so it's worth trying again.
 pub type Setback = uncounted | refused(reply: Text) | unreachable(error.Error) | disconnected
@@ -127,45 +125,45 @@ pub fn Sender.read_tasks(edit self) -> List<TaskSummary> {
 
 // ## Trying again
 
+type Outcome<T> = worked(T) | failed(Setback)
+
 // Repeats an attempt until it works, or the trace has stood still for as long as our patience
 // lasts. The attempt is told whether it follows a setback.
 fn Sender.keep_trying<T: Owned>(
   edit self,
-  attempt: fn(edit Sender, Bool) -> T fails Problem | Setback | Violation | listener.EndReason,
+  attempt: fn(edit Sender, Bool) -> T fails Problem | Setback,
 ) -> T {
-  var deadline = Clock.monotonic() + @patience, failures = 0, last: Setback? = none
+  var patience = Patience.new(@patience), seen = @progress()
+  var reason = match take outcome_of(patience, () => attempt(edit self, false)) {
+    :worked(result) => return result
+    :failed(setback) => setback
+  }
+
   loop {
-    before = @progress()
-    return tasks.limit_waits(
-      deadline - Clock.monotonic(),
-      () => attempt(edit self, last is not none),
-    ) catch e {
-      setback: Setback = match e {
-        Problem(problem) => fail problem
-        Setback(setback) => setback
-        Violation(violation) => fail Problem.unexpected("something {violation.name}")
-        listener.EndReason(_) => :disconnected
-      }
+    if @progress() != seen {
+      seen = @progress()
+      patience.renew()
+    }
 
-      if setback is not :uncounted { @link = none }
+    if not patience.wait_to_retry() { fail Problem.gave_up(seen, reason) }
 
+    match take outcome_of(patience, () => attempt(edit self, true)) {
+      :worked(result) => return result
       // An attempt that our own deadline cut short says less than the one before it.
-      if last is none or Clock.monotonic() < deadline { last = setback }
-      if @progress() != before {
-        deadline = Clock.monotonic() + @patience
-        failures = 0
-      }
-
-      // The delay is a small part of our patience, so that we see progress in time.
-      failures += 1
-      delay = min(backoff.delay_after(failures, first_delay, max_delay), @patience / 20)
-      if tasks.sleep(delay) is not :woke or Clock.monotonic() >= deadline {
-        fail Problem.gave_up(@progress(), last else setback)
-      }
-
-      continue
+      :failed(setback) => if not patience.has_run_out() { reason = setback }
     }
   }
+}
+
+fn outcome_of<T: Owned>(
+  patience: Patience,
+  attempt: fn() -> T fails Problem | Setback,
+) -> Outcome<T> {
+  result = tasks.limit_waits(patience.time_left(), attempt) catch Setback(setback) {
+    return :failed(setback)
+  }
+
+  :worked(result)
 }
 
 fn Sender.progress(self) -> Progress {
@@ -202,11 +200,10 @@ fn Sender.read_list<T: Owned>(edit self, request: Str, parse: fn(Str) -> T?) -> 
   if reply.kind is not :ok { fail problem_with(reply) }
 
   var items = List<T>()
-  edit link = @link else panic("a reply came on no connection")
-  blocks.read_body(edit link.connection, events.max_pid, line => {
+  @use_connection(connection => blocks.read_body(edit connection, events.max_pid, line => {
     items.push(parse(line) else return false)
     true
-  })
+  }))
 
   items
 }
@@ -219,16 +216,41 @@ fn problem_with(reply: Reply) -> Problem {
   }
 }
 
+// ## The connection
+
 fn Sender.ask(edit self, request: Str) -> Reply {
-  if @link is none {
-    socket = net.connect(@server.host, @server.port) catch e { fail Setback.unreachable(e) }
-    connection = listener.wrap_outgoing(socket.id(), server_timeout)
-    @link = Link { socket, connection }
+  if @link is none { @connect() }
+
+  reply = @use_connection(connection => {
+    connection.send(request)
+    protocol.parse_reply(blocks.read_text_line(edit connection))
+  })
+
+  if reply.kind is :no_room {
+    @link = none  // The server may have closed it.
+    fail Setback.refused(reply.line)
   }
 
-  edit link = @link else panic("the connection was just made")
-  link.connection.send(request)
-  reply = protocol.parse_reply(blocks.read_text_line(edit link.connection))
-  if reply.kind is :no_room { fail Setback.refused(reply.line) }
   reply
+}
+
+fn Sender.connect(edit self) {
+  socket = net.connect(@server.host, @server.port) catch e { fail Setback.unreachable(e) }
+  connection = listener.wrap_outgoing(socket.id(), server_timeout)
+  @link = Link { socket, connection }
+}
+
+// A connection that fails is dropped, so that the next request makes a new one.
+fn Sender.use_connection<T: Owned>(
+  edit self,
+  use: fn(edit listener.Connection) -> T fails Violation | listener.EndReason,
+) -> T {
+  edit link = @link else panic("there's no connection")
+  use(edit link.connection) catch e {
+    @link = none
+    match e {
+      Violation(violation) => fail Problem.unexpected("something {violation.name}")
+      listener.EndReason(_) => fail Setback.disconnected
+    }
+  }
 }
