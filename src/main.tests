@@ -60,7 +60,9 @@ test "a confirmed chunk survives a power failure and a shutdown" {
 test "a chunk that can't be saved isn't confirmed" {
   with_server(() => {
     set_disk_fault(:full)
+    since = checkpoint()
     expect send("engineer", "PUT boot 0\nEND\n", 30s) == "ERR unavailable\n"
+    expect since.was_logged("storage is unavailable reason=it can't be saved now: full")
     set_disk_fault(:ok)
     wait(10s)
     expect put("boot", 0, "") == "OK\n"
@@ -302,7 +304,9 @@ test "a report that's refused for lack of memory is counted once there's room" {
     expect send("ann", "TAKE\n") == first_chunk
 
     runtime.simulate_memory_shortage(true)
+    since = checkpoint()
     expect put("boot", 2, "") == "ERR unavailable\n"
+    expect since.was_logged("storage is unavailable reason=memory is too full for a chunk")
     expect send("ann", first_report) == "ERR unavailable\n"
     expect ask("STATUS boot") == "OK done 0 of 2 inconsistencies 0\n"
     expect ask("DROP idle") == "OK\n"

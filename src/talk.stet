@@ -8,7 +8,7 @@ import server/listener
 import server/state_machine
 import ./blocks { Violation }
 import ./events { Event }
-import ./fingerprint { Hasher }
+import ./fingerprint { Fingerprint, Hasher }
 import ./handout
 import ./protocol
 import ./refusal { Refusal }
@@ -26,29 +26,41 @@ pub const options: listener.Options = listener.Options {
 const bytes_to_save_an_event = 3 * 32
 const events_per_memory_check = 1_024
 
+// The status of the engine's error when the disk or memory is full.
+const insufficient_storage = 507
+
+// There's no room for a chunk, in memory or on the disk.
+type NoRoom { reason: LogLine }
+
 // The disk is failing, so there's no telling whether a chunk differs from a first copy.
 type NotCompared { failure: error.Error }
+
+type Afterward = stay_open | close
 
 pub fn handle_connection(edit connection: listener.Connection) {
   loop {
     connection.mark_idle()  // A shutdown doesn't wait for a connection that is between requests.
     serve_request(edit connection) catch e {
-      match e {
-        // The chunks behind this one are another recording's too.
-        Refusal(:differs) => return connection.send("ERR differs\n")
-        Refusal(reason) => connection.send("ERR {reason.name}\n")
-        Violation(reason) => return connection.send("ERR {reason.name}\n")
+      (word, afterward): (Text, Afterward) = match e {
+        Refusal(:differs) => ("differs", :close)  // The chunks behind it are another recording's.
+        Refusal(reason) => (reason.name, :stay_open)
+        Violation(reason) => (reason.name, :close)
+        NoRoom { reason } => (log_unavailable(reason), :stay_open)
+        NotCompared { failure } => (log_unavailable("{failure}"), :close)
+        error.Error(failure) => (log_unavailable("{failure}"), :stay_open)
         listener.EndReason(reason) => fail reason
-        error.Error(failure) => send_unavailable(edit connection, failure)
-        NotCompared { failure } => return send_unavailable(edit connection, failure)
       }
+
+      connection.send("ERR {word}\n")
+      if afterward is :close { return }
     }
   }
 }
 
-fn send_unavailable(edit connection: listener.Connection, failure: error.Error) {
-  logging.error("storage is unavailable", [("reason", "{failure}")])
-  connection.send("ERR unavailable\n")
+// The reason only goes to the log. Returns what the client is told.
+fn log_unavailable(reason: LogLine) -> Text {
+  logging.error("storage is unavailable", [("reason", reason)])
+  "unavailable"
 }
 
 // The listener calls this whenever a connection ends, unless handle_connection returned normally.
@@ -77,42 +89,55 @@ fn serve_request(edit connection: listener.Connection) {
   }
 }
 
+// A chunk that there's no room for may still be one that's being sent again.
 fn receive_chunk(edit connection: listener.Connection, name: TraceName, number: Size) {
-  // The events are let go if there's no room for them, so that any chunk can still be compared.
-  var kept: List<Event>? = List<Event>(), hasher = Hasher.new()
+  var hasher = Hasher.new()
+  add_chunk(name, number, read_events(edit connection, edit hasher)) catch NoRoom(no_room) {
+    if compare(name, number, hasher.fingerprint()) is some(refusal) { fail refusal }
+    fail no_room
+  }
+
+  connection.send("OK\n")
+}
+
+// If memory runs short, the events are let go. They're all still read and hashed before this fails.
+fn read_events(edit connection: listener.Connection, edit hasher: Hasher) -> List<Event> {
+  var events = List<Event>(), has_room = true
   blocks.read_body(edit connection, protocol.max_chunk_events, line => {
     event = protocol.parse_event(line) else return false
     hasher.add(event)
-    if edit kept is some(events) {
+    if has_room {
       events.push(event)
       if events.size % events_per_memory_check == 0 and not has_memory_for_chunk(events.size) {
-        kept = none
+        has_room = false
+        events = []
       }
     }
 
     true
   })
 
-  // A 507 means that the disk or memory had no room, and that the chunk wasn't compared.
-  add_chunk(name, number, kept) catch error.Error(failure) {
-    if failure.status != 507 { fail NotCompared { failure } }
-    found = state_machine.look_up(Engine, :compare(name, number, hasher.fingerprint())) catch e {
-      fail NotCompared { failure: e }
-    }
-
-    if found is :compared(refusal) { fail refusal }
-    fail failure
+  if not has_room or not has_memory_for_chunk(events.size) {
+    fail NoRoom { reason: "memory is too full for a chunk" }
   }
 
-  connection.send("OK\n")
+  events
 }
 
-fn add_chunk(name: TraceName, number: Size, take kept: List<Event>?) {
-  match take kept {
-    some(events) if has_memory_for_chunk(events.size) =>
-      _ = state_machine.execute(Engine, :add_chunk(name, number, events))
-    else => fail error.new(507, "memory is too full for a chunk")
+fn add_chunk(name: TraceName, number: Size, take events: List<Event>) {
+  _ = state_machine.execute(Engine, :add_chunk(name, number, events)) catch error.Error(failure) {
+    if failure.status == insufficient_storage { fail NoRoom { reason: "{failure}" } }
+    fail NotCompared { failure }
   }
+}
+
+// Returns `exists` or `differs` if the trace already has a chunk with this number.
+fn compare(name: TraceName, number: Size, sent: Fingerprint) -> Refusal? {
+  found = state_machine.look_up(Engine, :compare(name, number, sent)) catch failure {
+    fail NotCompared { failure }
+  }
+
+  if found is :compared(refusal) { refusal } else { none }
 }
 
 // Chunks are refused a tenth of the memory limit sooner than reports are. Otherwise a backlog could
