@@ -17,6 +17,16 @@ expect printable([0, 0x1b, 0x1f, ' ', '~', 0x7f, 0xff]) == "??? ~??"
 
 // ## Reading a recording
 
+const readme: Str = embed "../README.md"
+
+test "README.md shows what analyze prints for its example" {
+  with_desk(() => {
+    _ = start_worker()
+    run = analyze("--trace demo browser.txt")
+    expect run.exit_code == 0 and readme.contains("```\n{run.stdout}```\n")
+  })
+}
+
 test "ftrace's recording is analyzed, and its worst waits outlast a restart" {
   with_desk(() => {
     _ = start_worker()
