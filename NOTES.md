@@ -48,7 +48,8 @@ None.
 
 ### `analyze`
 - A line with no `[CPU]` isn't an event's line, so it's skipped. Only a line's first 64 KB are read.
-- A line that refuses a file does so even if it's pid 0's, or among the events that are left out.
+- A bad event, or one that's timed in ticks, refuses the file even if it's pid 0's or would be left
+  out. Without `--allow-lost`, so does a loss among the events that would be left out.
 - A gap goes by the order of the lines, and not by their times. A wakeup that's left out still counts
   as its CPU's last event. If a loss's CPU can't be read, its gap starts where the analyzed events do.
 - A wakeup is left out for a gap only if its wait would otherwise be measured, and tasks keep their

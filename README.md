@@ -22,7 +22,8 @@ tmp/main work --server 127.0.0.1:7400 &
 tmp/main analyze --server 127.0.0.1:7400 --trace demo examples/browser.txt
 ```
 
-The server says that it's listening, and then `analyze` prints this:
+The first time, the server warns that it's starting with no data. It says that it's listening, and
+then `analyze` prints this:
 
 ```
 events 9 left_out 0 chunks 1 inconsistencies 0
