@@ -50,45 +50,50 @@ pub fn Doubts.covers(self, position: Position, event: Event) -> Bool {
   next.start <= position
 }
 
-// One gap can hold most of a recording, so a task's spans are joined where no wakeup that's kept
-// comes between them. `earlier_wakeup` is the task's last one before this span, if that's known.
-fn Doubts.add(edit self, pid: Pid, span: Span, earlier_wakeup: Position?) {
-  edit spans = @spans.get_or_insert(pid, [])
-  if edit spans.last() is some(last) and earlier_wakeup is some(earlier) and earlier < last.end {
-    last.end = span.end
-  } else {
-    spans.push(span)
-  }
+// Is told, in order, which of each task's wakeups are left out and when any are kept. One gap can
+// hold most of a recording, so it joins a task's spans where none that's kept comes between them.
+type Collector {
+  doubts: Doubts = Doubts {},
+  last_left_out: Set<Pid> = Set(),  // The tasks that have had no wakeup kept since their last span.
 }
 
-// Where a task's latest wait had its first and last wakeups, and where the one before those came.
-data Wakeups { first: Position, last: Position, earlier: Position? }
+fn Collector.keep(edit self, pid: Pid) { @last_left_out.swap_remove(pid) }
+
+fn Collector.leave_out(edit self, pid: Pid, span: Span) {
+  edit spans = @doubts.spans.get_or_insert(pid, [])
+  if @last_left_out.add(pid) { spans.push(span) } else { spans[spans.size - 1].end = span.end }
+}
 
 // Replays a recording as a worker would, to see which waits would be measured.
 pub type Search {
   gaps: read Gaps,
   tasks: TaskTable = Map(),
-  wakeups: Map<Pid, Wakeups> = Map(),  // A task is forgotten after a wait that isn't in doubt.
-  pub readonly doubts: Doubts = Doubts {},
+  wait_starts: Map<Pid, Position> = Map(),
+  collector: Collector = Collector {},
 }
 
 pub fn Search.new(gaps: Gaps) -> Search { Search { gaps } }
+pub fn Search.into_doubts(take self) -> Doubts { @collector.doubts }
 
 pub fn Search.add(edit self, position: Position, event: Event) {
-  if event.action is :wakeup(pid) { @note_wakeup(position, pid) }
+  if event.action is :wakeup(pid) and @tasks.get(pid) is not some(:woken(_)) {
+    @start_wait(position, pid)
+  }
 
-  some(:response(response)) = replay.apply(edit @tasks, event) else return
-  wakeups = @wakeups.get(response.pid) else panic("a measured wait had no wakeup")
-  match @gaps.part_in_doubt(Span { start: wakeups.first, end: position }) {
-    some(span) => @doubts.add(response.pid, span, wakeups.earlier)
-    none => _ = @wakeups.swap_remove(response.pid)
+  if replay.apply(edit @tasks, event) is some(:response(response)) {
+    @end_wait(position, response.pid)
   }
 }
 
-fn Search.note_wakeup(edit self, position: Position, pid: Pid) {
-  if @tasks.get(pid) is some(:woken(_)) {
-    @wakeups[pid].last = position
-  } else {
-    @wakeups[pid] = Wakeups { first: position, last: position, earlier: @wakeups.get(pid)?.last }
-  }
+fn Search.start_wait(edit self, position: Position, pid: Pid) {
+  // A wait that was never measured keeps its wakeups.
+  if @wait_starts.put(pid, position) is not none { @collector.keep(pid) }
+}
+
+fn Search.end_wait(edit self, position: Position, pid: Pid) {
+  start = @wait_starts.swap_remove(pid) else panic("a measured wait had no wakeup")
+  wait = Span { start, end: position }
+  doubt = @gaps.part_in_doubt(wait)
+  if doubt is some(span) { @collector.leave_out(pid, span) }
+  if doubt != wait { @collector.keep(pid) }
 }

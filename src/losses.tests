@@ -6,8 +6,9 @@ fn kept_of(events: [Event], gaps: Gaps) -> List<Event> {
   var search = Search.new(gaps), kept = List<Event>()
   for position, event in events { search.add(position, event) }
 
+  doubts = search.into_doubts()
   for position, event in events {
-    if not search.doubts.covers(position, event) { kept.push(event) }
+    if not doubts.covers(position, event) { kept.push(event) }
   }
 
   kept
@@ -73,7 +74,7 @@ test "a task's waits in one gap take one span, unless a wakeup that's kept comes
     }
   }
 
-  expect search.doubts.spans[7].size == 1
+  expect search.into_doubts().spans[7].size == 1
 
   sleep = "switch 50 7 sleeping 0"
   expect left_out([

@@ -134,7 +134,7 @@ fn Survey.find_doubts(self, file: io.File) -> Doubts {
 
   var search = Search.new(@gaps)
   @each_event(file, (position, event) => search.add(position, event))
-  search.doubts
+  search.into_doubts()
 }
 
 fn Survey.cut_without(self, doubts: Doubts, file: io.File) -> Chunks {
