@@ -41,7 +41,7 @@ type Kind = wakeup | exit | switch | loss | other
 data Heading { cpu: [u8], time: [u8], kind: Kind, fields: [u8] }
 
 // The first heading that isn't in the task's name. Any later one is only quoted by its event.
-fn find_heading(text: [u8]) -> Heading? {
+inline fn find_heading(text: [u8]) -> Heading? {
   var words = Words { rest: text }
   while not words.rest.is_empty() {
     word = words.take_word()
@@ -166,7 +166,8 @@ fn Words.take_time(edit self) -> [u8] {
   if word.ends_with(":") { word } else { @take_word() }
 }
 
-fn Words.take_task(edit self, name_key: Str, pid_key: Str, priority_key: Str) -> Naming? {
+// As calls, this and `find_heading` make checking a file take 7% more instructions.
+inline fn Words.take_task(edit self, name_key: Str, pid_key: Str, priority_key: Str) -> Naming? {
   text = try @rest.trim_start().strip_prefix(name_key)
   name = text[..try name_size(text, pid_key)]
   (digits, some(later)) = (try text[name.size..].strip_prefix(pid_key)).cut(' ') else return none
